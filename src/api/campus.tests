@@ -1,0 +1,25 @@
+// What the scenes share. Each one starts on Monday 2027-03-01, just after 09:00 UTC.
+import server/scenarios { TestClient, as_user }
+import ../main
+
+const token = "a-token-only-for-tests"
+
+pub fn with_server(scene: fn()) {
+  scenarios.run(main.main, settings: ["DISPATCHER_TOKENS=dana:{token}"], scene)
+}
+
+pub fn dispatcher() -> TestClient {
+  as_user("dana").with_header("authorization", "Bearer {token}")
+}
+
+pub const blue_loop = `{"name":"Blue Loop","time_zone":"UTC","plans":[{"starts":"2027-01-01",`
+  + `"stops":["union","library","gym"],`
+  + `"hours":[{"days":["mon","tue","wed","thu","fri"],"opens":"08:00","closes":"10:00"}]}]}`
+
+// Runs a scene on a server that has the route "blue".
+pub fn with_blue_loop(scene: fn()) {
+  with_server(() => {
+    expect dispatcher().put("/routes/blue", blue_loop).status() == 201
+    scene()
+  })
+}

@@ -1,0 +1,40 @@
+// A service that measures the waits for campus shuttles, and traces where they bunch. NOTES.md
+// lists the rules that must always hold.
+import cores
+import settings
+import system
+import server/config
+import server/http
+import server/saved_state
+import ./access
+import ./api/routes
+import ./state { database }
+
+fn add_routes(edit router: http.Router<Text>) {
+  routes.add_routes(edit router)
+  router.health("/healthz", () => true)
+}
+
+pub fn main() {
+  system.private_file_modes()
+  host = settings.host("HOST") else "127.0.0.1"
+  port = settings.port("PORT") else 8080
+  dispatchers = config.tokens_from_env("DISPATCHER_TOKENS")
+  http_config = http.Config { max_body: 1 << 20, staff_role: access.dispatcher_role }
+
+  // Check the settings first, since opening the data may upgrade it, and that can't be undone.
+  http_config.validate(host)
+  with saved_state.Store = database.open() {
+    cores.each(config.core_count(port), _ => {
+      http.serve(
+        host,
+        port,
+        http_config,
+        request => access.sign_in(dispatchers, request),
+        http.coded_errors,
+        add_routes,
+        store: database.upkeep(),
+      )
+    })
+  }
+}
