@@ -49,3 +49,7 @@ fn are_in_order(plans: [Plan]) -> Bool {
 }
 
 pub data Route is Json { name: Name, time_zone: ZoneName, plans: Plans }
+
+pub fn Route.plan_on(self, date: time.Date) -> Plan? {
+  @plans.last_where(plan => plan.starts <= date)
+}

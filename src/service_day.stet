@@ -1,0 +1,77 @@
+// Turns a route's local hours into the stretch of real time that's measured on each date.
+import time
+import tzdata
+import zone { LocalTime, Zone }
+import ./route { Plan, Route, ServiceDate, Weekday }
+
+// Times are whole seconds since 1970, here and wherever else they're measured.
+pub data Span { start: Int, end: Int } where start <= end
+
+pub fn Span.seconds(self) -> Int { @end - @start }
+
+// A part of a service day during which the local clock shows one hour.
+pub data ClockHour { hour: time.Hour, span: Span }
+
+// The service that opens on `date`. It may run past midnight.
+pub data ServiceDay { date: time.Date, plan: Plan, span: Span, clock_hours: List<ClockHour> }
+
+// Returns as much of the date's service as has run by `now`, or none if there's been none.
+pub fn service_day(route: Route, date: ServiceDate, now: Moment) -> ServiceDay? {
+  local = tzdata.load(route.time_zone) else panic("a ZoneName names a zone")
+  planned = try planned_span(route, local, date)
+  next = planned_span(route, local, day_after(date))
+  span = try measured_part(planned, next?.start, now.seconds())
+  ServiceDay { date, plan: try route.plan_on(date), span, clock_hours: clock_hours(local, span) }
+}
+
+fn day_after(date: time.Date) -> time.Date {
+  date.plus_days(1) else panic("service dates end long before the calendar does")
+}
+
+fn planned_span(route: Route, local: Zone, date: time.Date) -> Span? {
+  plan = try route.plan_on(date)
+  hours = try plan.hours.first_where(listed => listed.days.has(Weekday.all[date.weekday() - 1]))
+  closing_date = if hours.closes > hours.opens { date } else { day_after(date) }
+  Span {
+    start: when_clock_reaches(local, LocalTime { date, time: hours.opens }),
+    end: when_clock_reaches(local, LocalTime { date: closing_date, time: hours.closes }),
+  }
+}
+
+// A time that the clock shows twice is reached the first time. One that it skips is reached as
+// the clock jumps.
+fn when_clock_reaches(local: Zone, wall: LocalTime) -> Int {
+  moment = match local.to_moment(wall) {
+    :unique(at) | :ambiguous(at, _) => at
+    :skipped(before_jump, _) => local.next_change(before_jump) else panic("the clock jumped")
+  }
+
+  moment.seconds()
+}
+
+// A late night stops where the next day opens, so that no second belongs to two days.
+fn measured_part(planned: Span, next_opens: Int?, now: Int) -> Span? {
+  claim every second: Int {
+    (result is some(span) and span.start <= second < span.end)
+      == (planned.start <= second < planned.end
+        and second < now
+        and not (next_opens is some(opens) and opens <= second))
+  }
+
+  end = min(min(planned.end, next_opens else planned.end), now)
+  if planned.start < end { Span { start: planned.start, end } } else { none }
+}
+
+fn clock_hours(local: Zone, span: Span) -> List<ClockHour> {
+  var hours = List<ClockHour>(), start = span.start
+  while start < span.end {
+    moment = Moment.from_seconds(start)
+    clock = local.to_local(moment).time
+    var end = min(span.end, start + 3600 - clock.minute * 60 - clock.second)
+    if local.next_change(moment) is some(jump) { end = min(end, jump.seconds()) }
+    hours.push(ClockHour { hour: clock.hour, span: Span { start, end } })
+    start = end
+  }
+
+  hours
+}
