@@ -1,0 +1,52 @@
+// Cuts a service day at one stop into the gaps between the buses that a rider could board.
+import ./event { Event }
+import ./service_day { Span }
+
+// The first gap starts at opening, and the last one is ended by the end of the day and not by a
+// bus. Buses that leave in the same second have an empty gap between them.
+pub fn gaps_at(stop: Str, day: Span, events: [Event]) -> List<Span> {
+  // The gaps cover each second of the service day once, and no other time.
+  claim result.size >= 1 and result[0].start == day.start and result[result.size - 1].end == day.end
+  claim every i in 1..result.size { result[i - 1].end == result[i].start }
+  claim every gap in result { day.start <= gap.start and gap.end <= day.end }
+
+  // Only a bus that leaves this stop with room ends a wait.
+  claim every i in 0..result.size - 1 {
+    any event in events { takes_riders(event, stop) and event.at == result[i].end }
+  }
+
+  // Nobody is counted as waiting on while such a bus leaves.
+  claim every event in events {
+    if takes_riders(event, stop) {
+      every gap in result { not (gap.start < event.at < gap.end) }
+    }
+  }
+
+  pickups = events
+    .filter(event => event.stop == stop and event.kind is :departure and not event.full)
+    .map(event => event.at)
+    .filter(at => day.start <= at <= day.end)
+    .sorted()
+
+  prove every event in events {
+    if takes_riders(event, stop) and day.start <= event.at <= day.end { pickups.has(event.at) }
+  }
+
+  cut(day, pickups)
+}
+
+spec fn takes_riders(event: Event, stop: Str) -> Bool {
+  event.stop == stop and event.kind is :departure and not event.full
+}
+
+fn cut(day: Span, times: [Int]) -> List<Span> {
+  require times.is_sorted()
+  claim every at in times {
+    every gap in result { not (gap.start < at < gap.end) }
+  }
+
+  List.filled_by(times.size + 1, i => Span {
+    start: if i == 0 { day.start } else { times[i - 1] },
+    end: if i == times.size { day.end } else { times[i] },
+  })
+}
