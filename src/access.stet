@@ -1,10 +1,24 @@
-// Who is calling. Students don't sign in, and dispatchers send a token from the server's settings.
+// Who is calling. Students don't sign in, dispatchers send a token from the server's settings, and
+// buses send a key that a dispatcher issued.
+import codec
 import server/auth
 import server/config
 import server/http
+import ./state { database }
 
+const bus_role = 0
 pub const dispatcher_role = 1
 
+// Buses and dispatchers share one set of caller ids, so this keeps their names apart.
+const bus_prefix = "bus:"
+
 pub fn sign_in(dispatchers: config.Tokens, request: http.SignInRequest) -> auth.SignIn<Text> {
-  auth.by_proof(auth.verify_token(request.bearer(), dispatchers), dispatcher_role)
+  if auth.verify_token(request.bearer(), dispatchers) is some(proof) {
+    return auth.by_proof(proof, dispatcher_role)
+  }
+
+  auth.by_hash(request.bearer(), hash => {
+    (bus, _) = database.state().buses.find(it => it.hash, codec.hex(hash)) else return :unknown
+    :found("{bus_prefix}{bus}", bus_role)
+  })
 }

@@ -7,11 +7,13 @@ import server/config
 import server/http
 import server/saved_state
 import ./access
+import ./api/buses
 import ./api/routes
 import ./state { database }
 
 fn add_routes(edit router: http.Router<Text>) {
   routes.add_routes(edit router)
+  buses.add_routes(edit router)
   router.health("/healthz", () => true)
 }
 

@@ -23,3 +23,8 @@ pub fn with_blue_loop(scene: fn()) {
     scene()
   })
 }
+
+pub fn new_bus(id: Str) -> TestClient {
+  key = dispatcher().post("/buses/{id}/key", "").text_at("key")
+  as_user(id).with_header("authorization", "Bearer {key}")
+}
