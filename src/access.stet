@@ -1,9 +1,11 @@
 // Who is calling. Students don't sign in, dispatchers send a token from the server's settings, and
 // buses send a key that a dispatcher issued.
 import codec
+import error
 import server/auth
 import server/config
 import server/http
+import server/verbs
 import ./state { database }
 
 const bus_role = 0
@@ -21,4 +23,16 @@ pub fn sign_in(dispatchers: config.Tokens, request: http.SignInRequest) -> auth.
     (bus, _) = database.state().buses.find(it => it.hash, codec.hex(hash)) else return :unknown
     :found("{bus_prefix}{bus}", bus_role)
   })
+}
+
+// A caller who signed in with a bus's key.
+pub check Bus { pub id: Text, pub caller: http.SignedIn<Text> }
+
+pub Bus is verbs.Caller<Text> {
+  checks = ["bus"]
+  fn admit(take by: http.SignedIn<Text>, _given: (), edit _tx: verbs.NoDatabase) -> Bus {
+    if by.role != bus_role { fail error.forbidden() }
+    id: Text = by.id.strip_prefix(bus_prefix) else panic("sign_in gives a bus its prefix")
+    Bus { id, caller: by }
+  }
 }

@@ -2,6 +2,7 @@
 import json { Json }
 import time
 import tzdata
+import zone { Zone }
 
 // Names a route, a stop or a bus.
 pub type Id = Text where is_id(it), "must be 1 to 40 lower-case letters, digits, - or _"
@@ -52,4 +53,13 @@ pub data Route is Json { name: Name, time_zone: ZoneName, plans: Plans }
 
 pub fn Route.plan_on(self, date: time.Date) -> Plan? {
   @plans.last_where(plan => plan.starts <= date)
+}
+
+pub fn Route.local_zone(self) -> Zone {
+  tzdata.load(@time_zone) else panic("a ZoneName names a zone")
+}
+
+// Whether any plan has the stop, be it past, present or future.
+pub fn Route.has_stop(self, stop: Str) -> Bool {
+  @plans.any(plan => plan.stops.any(id => id == stop))
 }

@@ -1,6 +1,5 @@
 // Turns a route's local hours into the stretch of real time that's measured on each date.
 import time
-import tzdata
 import zone { LocalTime, Zone }
 import ./route { Plan, Route, ServiceDate, Weekday }
 
@@ -17,7 +16,7 @@ pub data ServiceDay { date: time.Date, plan: Plan, span: Span, clock_hours: List
 
 // Returns as much of the date's service as has run by `now`, or none if there's been none.
 pub fn service_day(route: Route, date: ServiceDate, now: Moment) -> ServiceDay? {
-  local = tzdata.load(route.time_zone) else panic("a ZoneName names a zone")
+  local = route.local_zone()
   planned = try planned_span(route, local, date)
   next = planned_span(route, local, day_after(date))
   span = try measured_part(planned, next?.start, now.seconds())

@@ -1,5 +1,6 @@
-// The stored data.
+// The stored data, and the rules that every change to it follows.
 import error
+import time
 import server/saved_state
 import server/store
 import ./route { Route }
@@ -13,15 +14,30 @@ BusIndexes is store.Indexes<Text, BusKey> {
   fn add_keys(edit self, _bus: Text, key: BusKey) { @hash.add_unique(key.hash) }
 }
 
+// The route, stop, second, bus and kind. An event that's posted again has the same key.
+pub type EventKey = (Text, Text, Int, Text, Text)
+pub data EventRow { full: Bool }
+
 pub type State {
   pub routes: store.Table<Text, Route> = store.Table(),
   pub buses: store.Table<Text, BusKey, store.InMemory, BusIndexes> = store.Table(),
+  pub events: store.Table<EventKey, EventRow, store.OnDisk> = store.Table(),
+
+  // For the quotas: how many events there are for each route, date in UTC and bus.
+  pub event_counts: store.Table<(Text, time.Date, Text), Int, store.OnDisk> = store.Table(),
 }
 
 pub State is store.Tables
 
 pub State is saved_state.Stored {
-  fn rules(_before: State, _after: State, edit _tx: saved_state.Tx) {}
+  fn rules(before: State, after: State, edit tx: saved_state.Tx) {
+    events_stand = after.events.all_changes(before.events, (_, old_row, new_row) => {
+      was = old_row else return true
+      new_row is some(row) and (row.full or not was.full)
+    })
+
+    tx.guard_rule("an event is never removed, and a full bus never gains room", events_stand)
+  }
 
   // A key may be revoked while a request that signed in with it is still running.
   fn check_caller(self, user: saved_state.AppUser, _now: Moment) {

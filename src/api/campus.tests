@@ -1,5 +1,6 @@
 // What the scenes share. Each one starts on Monday 2027-03-01, just after 09:00 UTC.
-import server/scenarios { TestClient, as_user }
+import json
+import server/scenarios { Reply, TestClient, as_user }
 import ../main
 
 const token = "a-token-only-for-tests"
@@ -27,4 +28,18 @@ pub fn with_blue_loop(scene: fn()) {
 pub fn new_bus(id: Str) -> TestClient {
   key = dispatcher().post("/buses/{id}/key", "").text_at("key")
   as_user(id).with_header("authorization", "Bearer {key}")
+}
+
+// `at` is a time on the scene's first day, such as "08:10:00", unless `date` is given.
+pub fn departure(stop: Str, at: Str, full: Bool = false, date: Str = "2027-03-01") -> Text {
+  json.object()
+    .put("stop", stop)
+    .put("kind", "departure")
+    .put("at", "{date}T{at}Z")
+    .put("full", full)
+    .finish()
+}
+
+pub fn post_events(bus: TestClient, events: [Text]) -> Reply {
+  bus.post("/routes/blue/events", `{"events":[` + events.join(",") + "]}")
 }
