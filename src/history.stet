@@ -1,7 +1,8 @@
-// Saves events. Nothing that's worked out from them is stored, so their order of arrival is of no
-// importance.
+// Saves events, and reads them back. Nothing that's measured from them is stored, so it doesn't
+// matter in what order they're posted.
 import time
-import ./event { Event }
+import ./event { Event, Kind }
+import ./service_day { ServiceDay }
 import ./state { EventRow, State }
 
 // The most events that a route keeps for one date. The limit on each bus stops a faulty one from
@@ -27,4 +28,23 @@ pub fn record(edit state: State, route_id: Str, event: Event, quota: Quota = Quo
   state.event_counts.put((route_id, date, event.bus), from_bus + 1)
   state.events.insert(key, EventRow { full: event.full })
   true
+}
+
+// Includes those in the very second that the day opens or closes.
+pub fn events_at(state: State, route_id: Str, stop: Str, day: ServiceDay) -> List<Event> {
+  state.events.all()
+    .from((route_id, stop, day.span.start))
+    .through((route_id, stop, day.span.end))
+    .map(row => {
+      (_, _, at, bus, kind_name) = row.key()
+      kind = Kind.from_name(kind_name) else panic("a key has the name of a kind")
+      Event { bus, stop, kind, at, full: row.value().full }
+    })
+}
+
+pub fn has_events(state: State, route_id: Str, day: ServiceDay) -> Bool {
+  day.plan.stops.any(stop => {
+    since_opening = state.events.all().from((route_id, stop, day.span.start))
+    not since_opening.before((route_id, stop, day.span.end)).limit(1).keys().is_empty()
+  })
 }

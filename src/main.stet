@@ -11,12 +11,14 @@ import ./access
 import ./api/buses
 import ./api/events
 import ./api/routes
+import ./api/stops
 import ./state { database }
 
 fn add_routes(edit router: http.Router<Text>) {
   routes.add_routes(edit router)
   buses.add_routes(edit router)
   events.add_routes(edit router)
+  stops.add_routes(edit router)
   router.health("/healthz", () => true)
 }
 

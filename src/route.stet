@@ -20,6 +20,8 @@ pub type ServiceDate = time.Date where 2000 <= it.year <= 2999, "must be in the 
 
 pub type Weekday = mon | tue | wed | thu | fri | sat | sun
 
+pub fn Weekday.of(date: time.Date) -> Weekday { Weekday.all[date.weekday() - 1] }
+
 // Local times. Unless `closes` is later than `opens`, it's on the next day.
 pub data Hours { days: List<Weekday>, opens: time.TimeOfDay, closes: time.TimeOfDay }
 

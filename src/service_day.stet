@@ -23,13 +23,22 @@ pub fn service_day(route: Route, date: ServiceDate, now: Moment) -> ServiceDay? 
   ServiceDay { date, plan: try route.plan_on(date), span, clock_hours: clock_hours(local, span) }
 }
 
+// The local date, or the one before while its service is still running past midnight.
+pub fn current_date(route: Route, now: Moment) -> ServiceDate {
+  local = route.local_zone()
+  today = local.to_local(now).date
+  yesterday = today.plus_days(-1) else panic("the server's clock is past the year 0")
+  is_running = planned_span(route, local, yesterday) is some(night) and now.seconds() < night.end
+  if is_running and service_day(route, today, now) is none { yesterday } else { today }
+}
+
 fn day_after(date: time.Date) -> time.Date {
   date.plus_days(1) else panic("service dates end long before the calendar does")
 }
 
 fn planned_span(route: Route, local: Zone, date: time.Date) -> Span? {
   plan = try route.plan_on(date)
-  hours = try plan.hours.first_where(listed => listed.days.has(Weekday.all[date.weekday() - 1]))
+  hours = try plan.hours.first_where(listed => listed.days.has(Weekday.of(date)))
   closing_date = if hours.closes > hours.opens { date } else { day_after(date) }
   Span {
     start: when_clock_reaches(local, LocalTime { date, time: hours.opens }),

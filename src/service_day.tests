@@ -85,3 +85,10 @@ test "a service that never closes counts every second of a year once" {
 
   expect reached - first.span.start == 365 * 86_400
 }
+
+test "the current date doesn't change until a late night has ended" {
+  route = route_with(plan("2027-01-01", [("fri", "23:00", "02:00")]))
+  (now, date) = each(("01:59", "2027-03-05"), ("02:00", "2027-03-06"))
+  expect current_date(route, time.parse("2027-03-06T{now}:00-06:00") else panic("a time")).text()
+    == date
+}

@@ -1,0 +1,108 @@
+// What anyone can read about a stop: its typical waits, and the gaps on one day.
+import error
+import json { Json }
+import time
+import server/http { Anyone, Request }
+import server/verbs { Verbs }
+import ../event { Event }
+import ../gaps { gaps_at }
+import ../history
+import ../route { Id, Route }
+import ../service_day { ServiceDay, service_day }
+import ../spacing { Spacing }
+import ../state { State, database }
+import ../waits { TypicalWait, Waits }
+import ./period { DateQuery, PeriodQuery }
+
+pub fn add_routes(edit router: http.Router<Text>) {
+  router.read("GET /routes/:route_id/stops/:stop/waits", show_waits)
+  router.read("GET /routes/:route_id/stops/:stop/gaps", show_gaps)
+}
+
+fn route_with_stop(state: State, route_id: Str, stop: Str) -> Route {
+  route = error.found(state.routes.get(route_id))
+  if not route.has_stop(stop) { fail error.not_found() }
+  route
+}
+
+data WaitsReport is Json {
+  from: time.Date,
+  to: time.Date,
+  days_measured: Int,
+  days_without_events: Int,
+  hours: List<TypicalWait>,
+}
+
+fn show_waits(
+  _: Anyone,
+  request: Request,
+  route_id: Id,
+  stop: Id,
+  query: PeriodQuery,
+) -> WaitsReport {
+  now = Clock.now()
+  database.read(request, state => {
+    period = query.resolve(route_with_stop(state, route_id, stop), now)
+    planned = period.days.filter(day => day.plan.stops.has(stop))
+    measured = planned.filter(day => history.has_events(state, route_id, day))
+
+    var waits = Waits.new()
+    for day in measured {
+      events = history.events_at(state, route_id, stop, day)
+      waits.add_day(gaps_at(stop, day.span, events), day.clock_hours)
+    }
+
+    WaitsReport {
+      from: period.from,
+      to: period.to,
+      days_measured: measured.size,
+      days_without_events: planned.size - measured.size,
+      hours: waits.typical(),
+    }
+  })
+}
+
+data Gap { start: Moment, end: Moment, seconds: Int, ends_with_bus: Bool }
+
+data GapsReport {
+  date: time.Date,
+  between_buses: Spacing? = none,
+  gaps: List<Gap> = [],
+  full_departures: List<Moment> = [],
+}
+
+GapsReport is Json { writes_null = true }
+
+fn show_gaps(_: Anyone, request: Request, route_id: Id, stop: Id, query: DateQuery) -> GapsReport {
+  now = Clock.now()
+  database.read(request, state => {
+    route = route_with_stop(state, route_id, stop)
+    date = query.resolve(route, now)
+    day = service_day(route, date, now) else return GapsReport { date }
+    if not day.plan.stops.has(stop) { return GapsReport { date } }
+
+    report_gaps(stop, day, history.events_at(state, route_id, stop, day))
+  })
+}
+
+fn report_gaps(stop: Str, day: ServiceDay, events: [Event]) -> GapsReport {
+  spans = gaps_at(stop, day.span, events)
+  var gaps = List<Gap>(), between_buses = List<Int>()
+  for index, span in spans {
+    (seconds, ends_with_bus) = (span.seconds(), index + 1 < spans.size)
+    is_between_buses = index > 0 and ends_with_bus
+    if is_between_buses { between_buses.push(seconds) }
+
+    // A bus that leaves right at opening or closing has no gap on that side.
+    if is_between_buses or seconds > 0 {
+      (start, end) = (Moment.from_seconds(span.start), Moment.from_seconds(span.end))
+      gaps.push(Gap { start, end, seconds, ends_with_bus })
+    }
+  }
+
+  full_departures = events
+    .filter(event => event.kind is :departure and event.full)
+    .map(event => Moment.from_seconds(event.at))
+
+  GapsReport { date: day.date, between_buses: Spacing.of(between_buses), gaps, full_departures }
+}

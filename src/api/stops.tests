@@ -1,0 +1,96 @@
+import server/scenarios { anonymous, wait }
+import ./campus { blue_loop, departure, dispatcher, new_bus, post_events, with_blue_loop }
+
+with scenarios
+
+const waits_path = "/routes/blue/stops/gym/waits"
+const gaps_path = "/routes/blue/stops/gym/gaps"
+
+fn leave_gym(bus: Str, times: Str, full: Bool = false, date: Str = "2027-03-01") {
+  events = times.words().map(at => departure("gym", "{at}:00", full, date))
+  expect post_events(new_bus(bus), events).status() == 200
+}
+
+test "three shuttles together every half hour mean a wait of 15 minutes, and not 5" {
+  with_blue_loop(() => {
+    wait(2h)
+    leave_gym("b1", "08:00")
+    for bus in ["b1", "b2", "b3"] { leave_gym(bus, "08:30 09:00 09:30 10:00") }
+
+    expect anonymous().get(waits_path).json_at("hours.0")
+      == `{"hour":8,"average_wait_seconds":900.0,"median_wait_seconds":900,`
+        + `"nine_in_ten_wait_seconds":1620,"longest_wait_seconds":1800,`
+        + `"measured_seconds":3600,"unserved_seconds":0}`
+
+    report = anonymous().get(gaps_path)
+    expect report.int_at("gaps.size") == 12
+    expect report.json_at("between_buses")
+      == `{"average_gap_seconds":600.0,"average_wait_seconds":900.0,"even_wait_seconds":300.0}`
+  })
+}
+
+test "a full bus is shown, and changes nobody's wait" {
+  with_blue_loop(() => {
+    wait(2h)
+    leave_gym("b1", "08:00 09:00")
+    before = anonymous().get(waits_path).body
+    leave_gym("b2", "08:30", full: true)
+    expect anonymous().get(waits_path).body == before
+
+    report = anonymous().get(gaps_path)
+    expect report.json_at("full_departures") == `["2027-03-01T08:30:00.000Z"]`
+    expect report.int_at("gaps.0.seconds") == 3600
+    expect report.json_at("gaps.1.ends_with_bus") == "false"
+  })
+}
+
+test "nights, weekends and days without events aren't gaps" {
+  with_blue_loop(() => {
+    wait(2h)
+    for date in ["2027-02-26", "2027-02-27", "2027-03-01"] {
+      leave_gym("b1", "06:00 08:20 08:40 09:00 09:20 09:40 10:00 10:50", date: date)
+    }
+
+    report = anonymous().get(waits_path)
+    expect report.int_at("days_measured") == 2 and report.int_at("days_without_events") == 18
+    expect report.int_at("hours.size") == 2
+    for hour in 0..2 {
+      expect report.int_at("hours.{hour}.longest_wait_seconds") == 1200
+    }
+
+    expect anonymous().get("{waits_path}?day=fri&day=sat").int_at("days_measured") == 1
+    expect anonymous().get("{gaps_path}?date=2027-02-27").int_at("gaps.size") == 0
+  })
+}
+
+test "a stop that every bus skips is unserved, but only while the plan has it" {
+  with_blue_loop(() => {
+    _ = post_events(new_bus("b1"), [departure("union", "08:10:00")])
+    expect anonymous().get(waits_path).int_at("hours.0.unserved_seconds") == 3600
+
+    detour = `,{"starts":"2027-03-01","stops":["union","library"],`
+      + `"hours":[{"days":["mon"],"opens":"08:00","closes":"10:00"}]}]}`
+
+    expect dispatcher().put("/routes/blue", blue_loop.trim_suffix("]}") + detour).status() == 200
+    expect anonymous().get(waits_path).int_at("hours.size") == 0
+    expect anonymous().get(gaps_path).int_at("gaps.size") == 0
+  })
+}
+
+test "a report needs a known stop and a sensible period" {
+  with_blue_loop(() => {
+    expect anonymous().get("/routes/blue/stops/moon/waits").status() == 404
+    expect anonymous().get("/routes/red/stops/gym/gaps").status() == 404
+    for (query, status) in [
+      ("from=2027-03-02&to=2027-03-01", 400),
+      ("from=2027-01-01&to=2027-05-05", 400),
+      ("from=2027-01-01&to=2027-05-04", 200),
+      ("to=2000-01-01", 200),
+      ("to=2999-12-31", 200),
+      ("to=9999-12-31", 400),
+      ("day=someday", 400),
+    ] {
+      expect anonymous().get("{waits_path}?{query}").status() == status
+    }
+  })
+}
