@@ -42,6 +42,10 @@ pub fn events_at(state: State, route_id: Str, stop: Str, day: ServiceDay) -> Lis
     })
 }
 
+pub fn events_on(state: State, route_id: Str, day: ServiceDay) -> List<Event> {
+  day.plan.stops.flat_map(stop => events_at(state, route_id, stop, day))
+}
+
 pub fn has_events(state: State, route_id: Str, day: ServiceDay) -> Bool {
   day.plan.stops.any(stop => {
     since_opening = state.events.all().from((route_id, stop, day.span.start))

@@ -10,6 +10,7 @@ import server/saved_state_disk
 import ./access
 import ./api/buses
 import ./api/events
+import ./api/lap_reports
 import ./api/routes
 import ./api/stops
 import ./state { database }
@@ -19,6 +20,7 @@ fn add_routes(edit router: http.Router<Text>) {
   buses.add_routes(edit router)
   events.add_routes(edit router)
   stops.add_routes(edit router)
+  lap_reports.add_routes(edit router)
   router.health("/healthz", () => true)
 }
 

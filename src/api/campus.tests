@@ -40,6 +40,8 @@ pub fn departure(stop: Str, at: Str, full: Bool = false, date: Str = "2027-03-01
     .finish()
 }
 
+pub fn arrival(stop: Str, at: Str) -> Text { departure(stop, at).replace("departure", "arrival") }
+
 pub fn post_events(bus: TestClient, events: [Text]) -> Reply {
   bus.post("/routes/blue/events", `{"events":[` + events.join(",") + "]}")
 }

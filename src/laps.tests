@@ -1,0 +1,55 @@
+import ./diary { events_of, loop_stops }
+
+fn day_of(diary: Str) -> BusDay { bus_days(loop_stops, events_of("b1", diary))[0] }
+
+// Each lap's stops, and its time if that's known.
+fn laps_of(diary: Str) -> List<(Text, Int?)> {
+  day_of(diary).laps().map(lap => {
+    (lap.visits.map(visit => loop_stops[visit.position][..]).join(""), lap.seconds)
+  })
+}
+
+test "a lap runs from the first stop around to it again" {
+  expect laps_of(
+    "a:-0 b:100-110 c:200-210 d:300-310 a:400-500 b:600-610 c:700-710 d:800-810 a:950-"
+  ) == [("abcd", 400), ("abcd", 450)]
+}
+
+test "a bus that starts midway or misses reports still has its laps told apart" {
+  expect laps_of("c:0-10 d:100- a:200-210 c:-400 b:700-710 b:1100-1110")
+    == [("cd", none), ("ac", none), ("b", none), ("b", none)]
+}
+
+test "a bus that reopens its doors hasn't made another lap" {
+  expect day_of("b:0- b:5-20 b:30-40").visits
+    == [Visit { lap: 1, position: 1, arrived: 0, departed: 40 }]
+}
+
+test "events in the same second are put in the order of the road" {
+  expect laps_of("a:-0 c:60-60 d:120-120 a:120-120 b:120-180") == [("acd", 120), ("ab", none)]
+}
+
+test "a bus that arrives full may leave with room" {
+  events =
+    events_of("b1", "a:0-10 b:100-").map(event => Event { ..event, full: event.kind is :arrival })
+  expect bus_days(loop_stops, events)[0].visits.map(visit => visit.full) == [false, true]
+}
+
+type Hop = Int where 1 <= it <= 3
+
+test "a bus's visits are recovered from its events, in any order and among another's" (
+  steps: List<(Hop, u8, u8)>,
+) {
+  var driven: List<Visit> = [Visit { lap: 1, position: 0, departed: 0 }]
+  var diary = "a:-0", distance = 0, clock = 0
+  for (hop, drive, dwell) in steps {
+    distance += hop
+    arrived = clock + 1 + drive
+    clock = arrived + dwell
+    driven.push(Visit { lap: 1 + distance / 4, position: distance % 4, arrived, departed: clock })
+    diary.add(" {loop_stops[distance % 4]}:{arrived}-{clock}")
+  }
+
+  events = events_of("b1", diary) + events_of("b2", "c:5-9 d:20-30")
+  expect bus_days(loop_stops, events.reversed())[0].visits == driven
+}
