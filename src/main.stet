@@ -9,6 +9,7 @@ import server/saved_state
 import server/saved_state_disk
 import ./access
 import ./api/buses
+import ./api/clump_reports
 import ./api/events
 import ./api/lap_reports
 import ./api/routes
@@ -21,6 +22,7 @@ fn add_routes(edit router: http.Router<Text>) {
   events.add_routes(edit router)
   stops.add_routes(edit router)
   lap_reports.add_routes(edit router)
+  clump_reports.add_routes(edit router)
   router.health("/healthz", () => true)
 }
 

@@ -40,7 +40,9 @@ pub fn departure(stop: Str, at: Str, full: Bool = false, date: Str = "2027-03-01
     .finish()
 }
 
-pub fn arrival(stop: Str, at: Str) -> Text { departure(stop, at).replace("departure", "arrival") }
+pub fn arrival(stop: Str, at: Str, date: Str = "2027-03-01") -> Text {
+  departure(stop, at, date: date).replace("departure", "arrival")
+}
 
 pub fn post_events(bus: TestClient, events: [Text]) -> Reply {
   bus.post("/routes/blue/events", `{"events":[` + events.join(",") + "]}")

@@ -1,0 +1,55 @@
+import server/scenarios { anonymous }
+import ./campus { arrival, blue_loop, departure, dispatcher, new_bus, post_events, with_blue_loop }
+
+with scenarios
+
+// The bus leaves the union, reaches the library and leaves it, at these minutes past 8.
+fn run_to_library(bus: Str, minutes: [Int; 3], date: Str = "2027-03-01") {
+  [left, reached, went_on] =
+    minutes.map(minute => "08:{minute.zero_pad(2)}:00") else panic("three times")
+  events = [
+    departure("union", left, date: date),
+    arrival("library", reached, date),
+    departure("library", went_on, full: true, date: date),
+  ]
+
+  expect post_events(new_bus(bus), events).status() == 200
+}
+
+test "a dispatcher follows a clump back to its stop, by the plan's own limit" {
+  with_blue_loop(() => {
+    run_to_library("b2", [10, 15, 16])
+    run_to_library("b1", [0, 5, 15])
+    expect dispatcher().get("/routes/blue/clumps").json_at("clumps")
+      == `[{"buses":["b1","b2"],"origin":{"place":{"kind":"stop","stop":"library"},`
+        + `"at":"2027-03-01T08:16:00.000Z","leader":"b1","follower":"b2",`
+        + `"gap_before":600,"gap_after":60},"joins":[],"sightings":[{"stop":"library",`
+        + `"kind":"departure","at":"2027-03-01T08:15:00.000Z","buses":["b1","b2"]}]}]`
+
+    stricter = blue_loop.replace(`"stops"`, `"clump_seconds":59,"stops"`)
+    expect dispatcher().put("/routes/blue", stricter).status() == 200
+    expect dispatcher().get("/routes/blue/clumps").int_at("clumps.size") == 0
+  })
+}
+
+test "the place where the most clumps formed is listed first" {
+  with_blue_loop(() => {
+    for bus, left in [0, 5, 10] { run_to_library("b{bus}", [left, 15, 16], "2027-02-25") }
+    for date in ["2027-02-26", "2027-03-01"] {
+      run_to_library("b1", [0, 5, 15], date)
+      run_to_library("b2", [10, 15, 16], date)
+    }
+
+    expect dispatcher().get("/routes/blue/hotspots").json_at("hotspots")
+      == `[{"place":{"kind":"stop","stop":"library"},"clumps_formed":2,"joins":0},`
+        + `{"place":{"kind":"stretch","from":"union","to":"library"},"clumps_formed":1,"joins":1}]`
+  })
+}
+
+test "only dispatchers see clumps" {
+  with_blue_loop(() => {
+    for path in ["/routes/blue/clumps", "/routes/blue/hotspots"] {
+      expect anonymous().get(path).status() == 401 and new_bus("b1").get(path).status() == 403
+    }
+  })
+}
