@@ -1,0 +1,103 @@
+#!/usr/bin/env python3
+"""Fills routes to their daily quota, kills the built server, and reads every report back.
+
+The argument is how many days to fill, which is 2 unless it's given.
+"""
+import json
+import os
+import subprocess
+import sys
+import time
+import urllib.error
+import urllib.request
+from datetime import datetime, timedelta, timezone
+
+DAYS = int(sys.argv[1]) if len(sys.argv) > 1 else 2
+FIRST = datetime(2026, 1, 5, tzinfo=timezone.utc)
+TOKEN = "a-token-only-for-tests"
+WEEK = ["mon", "tue", "wed", "thu", "fri", "sat", "sun"]
+STOP_COUNTS = {"shortest": 2, "longest": 100}
+
+
+def call(method, path, body=None, token=TOKEN, status=200):
+    headers = {"content-type": "application/json"}
+    if token:
+        headers["authorization"] = f"Bearer {token}"
+    data = None if body is None else json.dumps(body).encode()
+    request = urllib.request.Request(os.environ["URL"] + path, data, headers, method=method)
+    try:
+        reply = urllib.request.urlopen(request, timeout=120)
+    except urllib.error.HTTPError as refusal:
+        reply = refusal
+    text = reply.read()
+    assert reply.status == status, (method, path, reply.status, text[:200])
+    return json.loads(text)
+
+
+def report(path, token=TOKEN):
+    began = time.monotonic()
+    result = call("GET", path, token=token)
+    print(f"{time.monotonic() - began:6.2f} s  {path}", flush=True)
+    return result
+
+
+def run_then_kill(work):
+    env = dict(os.environ, DISPATCHER_TOKENS=f"dana:{TOKEN}")
+    server = subprocess.Popen([os.environ["PROGRAM"]], env=env, stdout=subprocess.PIPE)
+    try:
+        assert b"ready" in server.stdout.readline()
+        work()
+    finally:
+        server.kill()
+        server.wait()
+
+
+def event(stop_count, day, bus, point):
+    """Buses start 3 s apart, and pass a point every 16 s. Bus 0 is late reaching the second stop."""
+    delay = 2 if bus == 0 and point >= 2 else 0
+    at = FIRST + timedelta(days=day, seconds=10 + 3 * bus + 16 * point + delay)
+    kind = "departure" if point % 2 else "arrival"
+    return {"stop": f"s{point // 2 % stop_count}", "kind": kind, "at": at.isoformat(), "full": False}
+
+
+def fill():
+    keys = [call("POST", f"/buses/b{bus}/key", status=201)["key"] for bus in range(11)]
+    for route, stop_count in STOP_COUNTS.items():
+        plan = {
+            "starts": str(FIRST.date()),
+            "stops": [f"s{stop}" for stop in range(stop_count)],
+            "hours": [{"days": WEEK, "opens": "00:00", "closes": "00:00"}],
+            "clump_seconds": 1,
+        }
+        body = {"name": route, "time_zone": "UTC", "plans": [plan]}
+        call("PUT", f"/routes/{route}", body, status=201)
+        path = f"/routes/{route}/events"
+        for day in range(DAYS):
+            for bus in range(10):
+                for start in range(0, 5000, 1000):
+                    events = [event(stop_count, day, bus, start + i) for i in range(1000)]
+                    assert call("POST", path, {"events": events}, keys[bus])["added"] == 1000
+        for bus, refusal in [(0, "bus_quota"), (10, "route_quota")]:
+            batch = {"events": [event(stop_count, 0, bus, 5000)]}
+            assert call("POST", path, batch, keys[bus], 409)["error"] == refusal
+
+
+def read_back():
+    day = f"date={FIRST.date()}"
+    period = f"from={FIRST.date()}&to={FIRST.date() + timedelta(days=DAYS - 1)}"
+    for route, stop_count in STOP_COUNTS.items():
+        hours = report(f"/routes/{route}/stops/s1/waits?{period}", token=None)["hours"]
+        assert [hour["measured_seconds"] for hour in hours] == [3600 * DAYS] * 24
+        gaps = report(f"/routes/{route}/stops/s1/gaps?{day}", token=None)["gaps"]
+        assert len(gaps) == 25_000 // stop_count + 1
+        assert sum(gap["seconds"] for gap in gaps) == 86_400
+        assert len(report(f"/routes/{route}/laps?{day}")["laps"]) == 25_000 // stop_count
+        [clump] = report(f"/routes/{route}/clumps?{day}")["clumps"]
+        assert clump["buses"] == ["b0", "b1"] and len(clump["sightings"]) == 4998
+        [spot] = report(f"/routes/{route}/hotspots?{period}")["hotspots"]
+        assert spot["place"] == {"kind": "stretch", "from": "s0", "to": "s1"}
+        assert spot["clumps_formed"] == DAYS
+
+
+run_then_kill(fill)
+run_then_kill(read_back)
