@@ -13,3 +13,32 @@
 5. A clump is only blamed on a stop or a stretch that its buses entered apart and left together.
 6. An event that was accepted is never lost, and posting it late or twice changes nothing.
 7. Only a bus can post its events, and only dispatchers can change routes, issue keys or follow buses.
+
+## Other rules
+Waits
+- In rule 1, the buses are spaced evenly between the same first and last departures. A single hour may still gain from buses that bunch into it.
+- The time from opening to a stop's first bus is a gap. While a day is running, its last gap ends at the present, and counts as unserved.
+- Average waits are rounded up to a tenth of a second, and the even wait is rounded down.
+- Hours after midnight belong to the date and weekday when the service opened. A late night ends early if the next day opens.
+- An opening or closing time that the clock shows twice means the first. One that it skips means the moment of the jump.
+- A stop that no bus served, on a day when the route had events, is one gap from opening to closing.
+
+Events
+- Times are kept to the whole second, and replies give them in UTC.
+- Two events are the same if their route, stop, bus, kind and second are. If either says that the bus was full, it was.
+- An event is refused if it's over five minutes in the future, before the route's first plan, or at a stop that no plan has.
+- An event outside the service day, or at a stop that isn't in that day's plan, is kept, but no report uses it unless the plan is corrected. So a lap is cut off at closing.
+- Events are kept for good, even once their bus's key is revoked. A route can't be deleted.
+
+Laps and clumps
+- A route is a loop that has each stop once. A stop that's served in both directions needs two ids.
+- A new lap begins when a bus visits a stop that's no further along the loop than its last one. Reporting a stop again within a minute of leaving it is the same visit, which keeps its first arrival and its last departure.
+- A lap's time runs from leaving the first stop to arriving there again, and is null unless both were reported.
+- Full buses count in clumps. Buses on different routes are never a clump, and don't end each other's gaps.
+- Buses stay one clump until they're over twice `clump_seconds` apart, or go a lap without being together.
+- Clumps that merge are one clump, with the older origin. The other's origin is among its joins.
+
+Limits
+- A route has up to 500 plans, each of 2 to 100 stops. A request's body is at most 1 MiB.
+- For each date in UTC, a route takes 5,000 events from one bus, and 50,000 in all. More get 409.
+- A period is at most 124 days.
