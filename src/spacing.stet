@@ -77,7 +77,4 @@ proof fn rounding_keeps_order(wait: Int, even: Int, count: Int, total: Int, squa
   require count > 0, total > 0, count * squared > total * total
   require wait * total >= 5 * squared, even * count <= 5 * total
   claim wait > even
-
-  prove wait * total * count > 5 * total * total
-  prove wait * count > 5 * total
 }
