@@ -1,9 +1,7 @@
 # Notes
 
 ## Open questions
-- **Does a wait end when the bus arrives, or when it leaves?** Here it ends when a bus with room leaves. A bus that pulls in and goes off duty helps nobody, and one that arrives full may leave with room. So a departure that's never posted makes a gap look longer than it was.
-- **What about someone who turns up after the last bus with room?** Their wait is counted up to closing time, and that time is also shown as unserved. Leaving them out would let a route improve its score by dropping its last buses.
-- **Is a day with no events a day with no buses?** It could be a holiday, or the trackers could be down. It's left out of typical waits, and counted beside them.
+None.
 
 ## Rules that must always hold
 1. Bunched buses never score as well as the same buses evenly spaced.
@@ -16,6 +14,9 @@
 
 ## Other rules
 Waits
+- A wait ends when a bus with room leaves, and not when it arrives. So a departure that's never posted makes a gap look longer than it was.
+- Riders who turn up after the last bus with room are counted as waiting until closing, and that time is shown as unserved.
+- A day with no events is left out of typical waits, and counted beside them.
 - In rule 1, the buses are spaced evenly between the same first and last departures. A single hour may still gain from buses that bunch into it.
 - The time from opening to a stop's first bus is a gap. While a day is running, its last gap ends at the present, and counts as unserved.
 - Average waits are rounded up to a tenth of a second, and the even wait is rounded down.
