@@ -1,4 +1,5 @@
 import ./diary { events_of, loop_stops }
+import ./driving { Leg, drive }
 
 fn day_of(diary: Str) -> BusDay { bus_days(loop_stops, events_of("b1", diary))[0] }
 
@@ -52,4 +53,18 @@ test "a bus's visits are recovered from its events, in any order and among anoth
 
   events = events_of("b1", diary) + events_of("b2", "c:5-9 d:20-30")
   expect bus_days(loop_stops, events.reversed())[0].visits == driven
+}
+
+test "a bus has just the visits and laps that it drove, however its doors reopen" (
+  legs: List<Leg>,
+) {
+  trip = drive("b1", legs)
+  visits = bus_days(loop_stops, trip.events.reversed()).flat_map(day => day.visits)
+  expect visits.size == trip.stays.size
+  for index, stay in trip.stays {
+    (visit, last) = (visits[index], stay.departures[stay.departures.size - 1])
+    expect visit.lap == 1 + stay.distance / 4 - trip.stays[0].distance / 4
+    expect visit.position == stay.distance % 4
+    expect visit.arrived == stay.arrived and visit.departed == last.at and visit.full == last.full
+  }
 }
