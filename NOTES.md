@@ -11,6 +11,7 @@ None.
 5. A clump is only blamed on a stop or a stretch that its buses entered apart and left together.
 6. An event that was accepted is never lost, and posting it late or twice changes nothing.
 7. Only a bus can post its events, and only dispatchers can change routes, issue keys or follow buses.
+8. Reopening the doors within a minute never adds a lap.
 
 ## Other rules
 Waits
@@ -33,7 +34,10 @@ Events
 
 Laps and clumps
 - A route is a loop that has each stop once. A stop that's served in both directions needs two ids.
-- A new lap begins when a bus visits a stop that's no further along the loop than its last one. Reporting a stop again within a minute of leaving it is the same visit, which keeps its first arrival and its last departure.
+- A new lap begins when a bus visits a stop that's no further along the loop than its last one.
+- Reporting a stop again within 60 seconds of leaving it is the same visit. A bus that reports arriving is standing there until it next leaves or reports another stop, however long that takes.
+- A visit keeps its first arrival and its last departure. If it begins with a departure, its arrival is null, even if the bus arrives again.
+- If a bus arrives at a stop and leaves it in the same second, it arrived first. But if it was already standing there, it left and arrived again.
 - A lap's time runs from leaving the first stop to arriving there again, and is null unless both were reported.
 - Full buses count in clumps. Buses on different routes are never a clump, and don't end each other's gaps.
 - Buses stay one clump until they're over twice `clump_seconds` apart, or go a lap without being together.

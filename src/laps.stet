@@ -1,5 +1,5 @@
 // Rebuilds a bus's day from its events: first its visits to stops, and then its laps.
-import ./event { Event }
+import ./event { Event, Kind }
 import ./route { Id }
 
 // A bus that reports the stop again this soon after leaving it has only reopened its doors.
@@ -11,7 +11,8 @@ pub data Visit {
   position: Int,  // of the stop, in the loop
   arrived: Int? = none,
   departed: Int? = none,
-  full: Bool = false,  // as it left, or else as it arrived
+  full: Bool = false,         // as it left, or else as it arrived
+  is_standing: Bool = false,  // It has reported arriving, and not leaving since.
 }
 
 pub data BusDay { bus: Text, visits: List<Visit> }
@@ -31,10 +32,14 @@ pub fn bus_days(stops: [Id], events: [Event]) -> List<BusDay> {
 fn visits_from(positions: Map<Text, Int>, events: [Event]) -> List<Visit> {
   var visits = List<Visit>()
   for same_second in events.chunks_by(event => event.at) {
-    // The clock can't order these, so take them in the order that the bus would reach them.
+    // The clock can't order these, so take them in the order that the bus would reach them. A bus
+    // arrives before it leaves, unless it's already standing at that stop.
     here = visits.last()?.position else 0
+    is_standing = visits.last()?.is_standing else false
     in_order = same_second.sorted_by(event => {
-      ((position_of(positions, event) - here).floor_mod(positions.size), event.kind is :departure)
+      stops_ahead = (position_of(positions, event) - here).floor_mod(positions.size)
+      first: Kind = if is_standing and stops_ahead == 0 { :departure } else { :arrival }
+      (stops_ahead, event.kind != first)
     })
 
     for event in in_order { add_event(edit visits, position_of(positions, event), event) }
@@ -59,6 +64,7 @@ fn add_event(edit visits: List<Visit>, position: Int, event: Event) {
   }
 
   edit visit = visits[visits.size - 1]
+  visit.is_standing = event.kind is :arrival
   match event.kind {
     :departure => {
       visit.departed = event.at
@@ -72,7 +78,8 @@ fn add_event(edit visits: List<Visit>, position: Int, event: Event) {
 }
 
 fn Visit.includes(self, position: Int, at: Int) -> Bool {
-  position == @position and not (@departed is some(left) and at - left > reopening_seconds)
+  has_just_left = @departed is some(left) and at - left <= reopening_seconds
+  position == @position and (@is_standing or has_just_left)
 }
 
 // `seconds` runs from leaving the first stop to arriving there again, if both were reported.

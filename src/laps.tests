@@ -26,6 +26,22 @@ test "a bus that reopens its doors hasn't made another lap" {
     == [Visit { lap: 1, position: 1, arrived: 0, departed: 40 }]
 }
 
+test "a bus that has arrived again stands there until it leaves or reports another stop" {
+  expect laps_of("b:0-20 b:40- b:900-2000") == [("b", none)]
+  expect laps_of("b:0-20 b:40-500 b:561-570") == [("b", none), ("b", none)]
+  expect laps_of("b:0-20 b:40- c:45- b:50-60") == [("bc", none), ("b", none)]
+}
+
+test "a hold at the first stop is in neither lap's time" {
+  expect laps_of("a:-0 a:30-200 c:300-310 a:600-610 a:620-800 c:900-910 a:1250-")
+    == [("ac", 400), ("ac", 450)]
+}
+
+test "arriving again doesn't stand in for a first arrival or a last departure that was lost" {
+  [visit] = day_of("b:-20 b:40-200 b:210-").visits else panic("one visit")
+  expect visit.arrived is none and visit.departed == 200
+}
+
 test "events in the same second are put in the order of the road" {
   expect laps_of("a:-0 c:60-60 d:120-120 a:120-120 b:120-180") == [("acd", 120), ("ab", none)]
 }
