@@ -19,6 +19,73 @@ fn leaves(stop: Str, at: Str, full: Bool = false) -> Text { departure(stop, at, 
 fn post(bus: Str, events: [Text]) { expect post_events(new_bus(bus), events).status() == 200 }
 fn report(name: Str) -> Reply { dispatcher().get("/routes/blue/{name}?date={date}") }
 
+// The average gap, the average wait and the even wait.
+fn between_buses(stop: Str) -> Text {
+  gaps = report("stops/{stop}/gaps")
+  if gaps.json_at("between_buses") == "null" { return "null" }
+  ["average_gap", "average_wait", "even_wait"]
+    .map(figure => gaps.json_at("between_buses.{figure}_seconds"))
+    .join(" ")
+}
+
+// b1, b2 and b3 leave the gym ten minutes apart, and there's one more departure just before b2's.
+fn even_service(extra_bus: Str, extra_at: Str) {
+  post("b1", [leaves("gym", "08:10:00")])
+  post(extra_bus, [leaves("gym", extra_at)])
+  post("b2", [leaves("gym", "08:20:00")])
+  post("b3", [leaves("gym", "08:30:00")])
+}
+
+test "a bus that leaves twice is one bus, though each departure ends a rider's wait" {
+  with_one_hour(() => {
+    even_service("b2", "08:19:40")
+    expect between_buses("gym") == "600.0 300.0 300.0"
+
+    gaps = report("stops/gym/gaps")
+    expect List.filled_by(gaps.int_at("gaps.size"), at => gaps.int_at("gaps.{at}.seconds"))
+      == [600, 580, 20, 600, 1800]
+
+    waits = dispatcher().get("/routes/blue/stops/gym/waits?to={date}")
+    expect waits.json_at("hours.0.average_wait_seconds") == "596.8"
+  })
+}
+
+test "only the same bus leaving again within a minute counts once" {
+  (bus, at, figures) = each(
+    ("b4", "08:19:40", "400.0 290.4 200.0"),
+    ("b2", "08:19:00", "600.0 300.0 300.0"),
+    ("b2", "08:18:59", "400.0 272.7 200.0"),
+  )
+
+  with_one_hour(() => {
+    even_service(bus, at)
+    expect between_buses("gym") == figures
+  })
+}
+
+test "a visit counts at its last departure with room, and not at all if it has none" {
+  with_one_hour(() => {
+    even_service("b2", "08:19:40")
+    post("b2", [leaves("gym", "08:20:30", full: true)])
+    expect between_buses("gym") == "600.0 300.0 300.0"
+    expect report("stops/gym/gaps").json_at("full_departures") == `["2027-01-04T08:20:30.000Z"]`
+
+    post("b4", [arrives("gym", "08:24:00"), leaves("gym", "08:25:00", full: true)])
+    expect between_buses("gym") == "600.0 300.0 300.0"
+  })
+}
+
+test "one visit has nothing between buses, but a report of another stop makes it two" {
+  with_one_hour(() => {
+    post("b1", [leaves("gym", "08:10:00"), leaves("gym", "08:10:20")])
+    expect between_buses("gym") == "null"
+
+    post("b1", [leaves("union", "08:10:10", full: true)])
+    expect between_buses("gym") == "20.0 10.0 10.0"
+    expect report("stops/gym/gaps").json_at("full_departures") == "[]"
+  })
+}
+
 // b1 drives one lap, and is held at the library after it has first left.
 fn hold_at_library(arrives_again: Str) {
   post("b1", [
@@ -42,6 +109,8 @@ test "a bus that arrives again within a minute is on the same visit until it lea
     expect laps.json_at("laps.0.visits.1")
       == `{"stop":"library","arrived":"2027-01-04T08:05:00.000Z",`
         + `"departed":"2027-01-04T08:07:00.000Z","full":false}`
+
+    expect between_buses("library") == "null"
   })
 }
 
@@ -51,6 +120,7 @@ test "a bus that arrives again after more than a minute is on another lap" {
     laps = report("laps")
     expect laps.int_at("laps.size") == 2
     expect laps.json_at("laps.0.seconds") == "null" and laps.json_at("laps.1.seconds") == "null"
+    expect between_buses("library") == "100.0 50.0 50.0"
   })
 }
 
@@ -71,5 +141,7 @@ test "a clump that forms while the doors are open again is blamed on that stop" 
 
     expect dispatcher().get("/routes/blue/hotspots?to={date}").json_at("hotspots")
       == `[{"place":{"kind":"stop","stop":"library"},"clumps_formed":1,"joins":0}]`
+
+    expect between_buses("library") == "50.0 25.0 25.0"
   })
 }
