@@ -1,4 +1,8 @@
 import server/scenarios { anonymous, wait }
+import ../diary { loop_stops }
+import ../driving { Leg, Trip, drive }
+import ../route { Plan }
+import ../service_day { Span }
 import ./campus { blue_loop, departure, dispatcher, new_bus, post_events, with_blue_loop }
 
 with scenarios
@@ -93,4 +97,36 @@ test "a report needs a known stop and a sensible period" {
       expect anonymous().get("{waits_path}?{query}").status() == status
     }
   })
+}
+
+// When each real visit to the stop last took riders, in order.
+fn last_boardings(trips: [Trip], stop: Str) -> List<Int> {
+  trips
+    .flat_map(trip => trip.stays)
+    .filter_map(stay => stay.departures.filter(left => left.stop == stop and not left.full).last())
+    .map(left => left.at)
+    .sorted()
+}
+
+test "each visit that takes riders is one bus between buses, however its doors reopen" (
+  a: List<Leg>,
+  b: List<Leg>,
+  c: List<Leg>,
+) {
+  trips = [drive("b1", a), drive("b2", b), drive("b3", c)]
+  events = trips.flat_map(trip => trip.events)
+  date = time.date(Clock.now())
+  day = ServiceDay {
+    date,
+    plan: Plan { starts: date, stops: loop_stops, hours: [] },
+    span: Span { start: 0, end: events.map(event => event.at).max() else 0 },
+    clock_hours: [],
+  }
+
+  for stop in loop_stops {
+    times = last_boardings(trips, stop)
+    var gaps = List<Int>()
+    for later in 1..times.size { gaps.push(times[later] - times[later - 1]) }
+    expect report_gaps(stop, day, events).between_buses == Spacing.of(gaps)
+  }
 }
