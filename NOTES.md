@@ -12,6 +12,7 @@ None.
 6. An event that was accepted is never lost, and posting it late or twice changes nothing.
 7. Only a bus can post its events, and only dispatchers can change routes, issue keys or follow buses.
 8. Reopening the doors within a minute never adds a lap.
+9. One visit to a stop is one bus in `between_buses`, however often its doors open.
 
 ## Other rules
 Waits

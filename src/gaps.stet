@@ -1,5 +1,6 @@
 // Cuts a service day at one stop into the gaps between the buses that a rider could board.
 import ./event { Event }
+import ./laps { BusDay }
 import ./service_day { Span }
 
 // The first gap starts at opening, and the last one is ended by the end of the day and not by a
@@ -49,4 +50,17 @@ fn cut(day: Span, times: [Int]) -> List<Span> {
     start: if i == 0 { day.start } else { times[i - 1] },
     end: if i == times.size { day.end } else { times[i] },
   })
+}
+
+// The seconds from each bus to the next, at the stop with this position in the loop. A visit is one
+// bus, at its last departure with room.
+pub fn gaps_between_buses(position: Int, buses: [BusDay]) -> List<Int> {
+  pickups = buses
+    .flat_map(day => day.visits.filter(visit => visit.position == position))
+    .filter_map(visit => visit.last_pickup)
+    .sorted()
+
+  var gaps = List<Int>()
+  for later in 1..pickups.size { gaps.push(pickups[later] - pickups[later - 1]) }
+  gaps
 }

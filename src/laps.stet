@@ -5,12 +5,13 @@ import ./route { Id }
 // A bus that reports the stop again this soon after leaving it has only reopened its doors.
 const reopening_seconds = 60
 
-// Either time may be missing, if its event was never posted.
+// A time may be missing, if its event was never posted.
 pub data Visit {
   lap: Int,
   position: Int,  // of the stop, in the loop
   arrived: Int? = none,
   departed: Int? = none,
+  last_pickup: Int? = none,   // its last departure with room
   full: Bool = false,         // as it left, or else as it arrived
   is_standing: Bool = false,  // It has reported arriving, and not leaving since.
 }
@@ -68,6 +69,7 @@ fn add_event(edit visits: List<Visit>, position: Int, event: Event) {
   match event.kind {
     :departure => {
       visit.departed = event.at
+      if not event.full { visit.last_pickup = event.at }
       visit.full = event.full
     }
     :arrival => if visit.arrived is none and visit.departed is none {

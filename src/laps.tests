@@ -23,7 +23,7 @@ test "a bus that starts midway or misses reports still has its laps told apart" 
 
 test "a bus that reopens its doors hasn't made another lap" {
   expect day_of("b:0- b:5-20 b:30-40").visits
-    == [Visit { lap: 1, position: 1, arrived: 0, departed: 40 }]
+    == [Visit { lap: 1, position: 1, arrived: 0, departed: 40, last_pickup: 40 }]
 }
 
 test "a bus that has arrived again stands there until it leaves or reports another stop" {
@@ -57,13 +57,20 @@ type Hop = Int where 1 <= it <= 3
 test "a bus's visits are recovered from its events, in any order and among another's" (
   steps: List<(Hop, u8, u8)>,
 ) {
-  var driven: List<Visit> = [Visit { lap: 1, position: 0, departed: 0 }]
+  var driven: List<Visit> = [Visit { lap: 1, position: 0, departed: 0, last_pickup: 0 }]
   var diary = "a:-0", distance = 0, clock = 0
   for (hop, drive, dwell) in steps {
     distance += hop
     arrived = clock + 1 + drive
     clock = arrived + dwell
-    driven.push(Visit { lap: 1 + distance / 4, position: distance % 4, arrived, departed: clock })
+    driven.push(Visit {
+      lap: 1 + distance / 4,
+      position: distance % 4,
+      arrived,
+      departed: clock,
+      last_pickup: clock,
+    })
+
     diary.add(" {loop_stops[distance % 4]}:{arrived}-{clock}")
   }
 

@@ -88,7 +88,10 @@ def read_back():
     for route, stop_count in STOP_COUNTS.items():
         hours = report(f"/routes/{route}/stops/s1/waits?{period}", token=None)["hours"]
         assert [hour["measured_seconds"] for hour in hours] == [3600 * DAYS] * 24
-        gaps = report(f"/routes/{route}/stops/s1/gaps?{day}", token=None)["gaps"]
+        stop = report(f"/routes/{route}/stops/s1/gaps?{day}", token=None)
+        gaps = stop["gaps"]
+        between = [gap["seconds"] for gap in gaps[1:-1]]  # No bus reopens its doors.
+        assert stop["between_buses"]["average_gap_seconds"] == round(sum(between) / len(between), 1)
         assert len(gaps) == 25_000 // stop_count + 1
         assert sum(gap["seconds"] for gap in gaps) == 86_400
         assert len(report(f"/routes/{route}/laps?{day}")["laps"]) == 25_000 // stop_count

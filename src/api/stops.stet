@@ -5,8 +5,9 @@ import time
 import server/http { Anyone, Request }
 import server/verbs { Verbs }
 import ../event { Event }
-import ../gaps { gaps_at }
+import ../gaps { gaps_at, gaps_between_buses }
 import ../history
+import ../laps { bus_days }
 import ../route { Id, Route }
 import ../service_day { ServiceDay, service_day }
 import ../spacing { Spacing }
@@ -79,19 +80,18 @@ fn show_gaps(_: Anyone, request: Request, route_id: Id, stop: Id, query: DateQue
     route = route_with_stop(state, route_id, stop)
     date = query.resolve(route, now)
     day = service_day(route, date, now) else return GapsReport { date }
-    if not day.plan.stops.has(stop) { return GapsReport { date } }
-
-    report_gaps(stop, day, history.events_at(state, route_id, stop, day))
+    report_gaps(stop, day, history.events_on(state, route_id, day))
   })
 }
 
+// Takes the events of every stop, since a report from another one ends a bus's visit to this one.
 fn report_gaps(stop: Str, day: ServiceDay, events: [Event]) -> GapsReport {
+  position = day.plan.stops.find_where(id => id == stop) else return GapsReport { date: day.date }
   spans = gaps_at(stop, day.span, events)
-  var gaps = List<Gap>(), between_buses = List<Int>()
+  var gaps = List<Gap>()
   for index, span in spans {
     (seconds, ends_with_bus) = (span.seconds(), index + 1 < spans.size)
     is_between_buses = index > 0 and ends_with_bus
-    if is_between_buses { between_buses.push(seconds) }
 
     // A bus that leaves right at opening or closing has no gap on that side.
     if is_between_buses or seconds > 0 {
@@ -101,8 +101,9 @@ fn report_gaps(stop: Str, day: ServiceDay, events: [Event]) -> GapsReport {
   }
 
   full_departures = events
-    .filter(event => event.kind is :departure and event.full)
+    .filter(event => event.stop == stop and event.kind is :departure and event.full)
     .map(event => Moment.from_seconds(event.at))
 
-  GapsReport { date: day.date, between_buses: Spacing.of(between_buses), gaps, full_departures }
+  between_buses = Spacing.of(gaps_between_buses(position, bus_days(day.plan.stops, events)))
+  GapsReport { date: day.date, between_buses, gaps, full_departures }
 }
