@@ -31,8 +31,13 @@ pub fn bus_days(stops: [Id], events: [Event]) -> List<BusDay> {
 }
 
 fn visits_from(positions: Map<Text, Int>, events: [Event]) -> List<Visit> {
+  // A visit only takes riders when its bus leaves that stop with room.
+  claim every visit in result { picks_up_with_room(visit, positions, events) }
+
   var visits = List<Visit>()
   for same_second in events.chunks_by(event => event.at) {
+    invariant every visit in visits { picks_up_with_room(visit, positions, events) }
+
     // The clock can't order these, so take them in the order that the bus would reach them. A bus
     // arrives before it leaves, unless it's already standing at that stop.
     here = visits.last()?.position else 0
@@ -43,10 +48,27 @@ fn visits_from(positions: Map<Text, Int>, events: [Event]) -> List<Visit> {
       (stops_ahead, event.kind != first)
     })
 
-    for event in in_order { add_event(edit visits, position_of(positions, event), event) }
+    for event in in_order {
+      invariant every visit in visits { picks_up_with_room(visit, positions, events) }
+
+      add_event(edit visits, position_of(positions, event), event)
+    }
   }
 
   visits
+}
+
+spec fn picks_up_with_room(visit: Visit, positions: Map<Text, Int>, events: [Event]) -> Bool {
+  if visit.last_pickup is some(at) {
+    any event in events {
+      event.kind is :departure
+        and not event.full
+        and event.at == at
+        and positions.get(event.stop) == visit.position
+    }
+  } else {
+    true
+  }
 }
 
 fn position_of(positions: Map<Text, Int>, event: Event) -> Int {
