@@ -18,7 +18,7 @@ None.
 Waits
 - A wait ends when a bus with room leaves, and not when it arrives. So a departure that's never posted makes a gap look longer than it was.
 - Riders who turn up after the last bus with room are counted as waiting until closing, and that time is shown as unserved.
-- A day with no events is left out of typical waits, and counted beside them.
+- A day with no events is left out of typical waits, and counted beside them. An event in its opening or closing second is enough to have it measured, unless the next day opens in that same second.
 - In rule 1, the buses are spaced evenly between the same first and last departures. A single hour may still gain from buses that bunch into it.
 - The time from opening to a stop's first bus is a gap. While a day is running, its last gap ends at the present, and counts as unserved.
 - Average waits are rounded up to a tenth of a second, and the even wait is rounded down.

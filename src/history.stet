@@ -46,9 +46,11 @@ pub fn events_on(state: State, route_id: Str, day: ServiceDay) -> List<Event> {
   day.plan.stops.flat_map(stop => events_at(state, route_id, stop, day))
 }
 
+// An event in the second that the next day opens only shows that buses reported on that day.
 pub fn has_events(state: State, route_id: Str, day: ServiceDay) -> Bool {
+  last_second = if day.runs_into_next { day.span.end - 1 } else { day.span.end }
   day.plan.stops.any(stop => {
     since_opening = state.events.all().from((route_id, stop, day.span.start))
-    not since_opening.before((route_id, stop, day.span.end)).limit(1).keys().is_empty()
+    not since_opening.through((route_id, stop, last_second)).limit(1).keys().is_empty()
   })
 }

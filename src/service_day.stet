@@ -12,7 +12,13 @@ pub fn Span.seconds(self) -> Int { @end - @start }
 pub data ClockHour { hour: time.Hour, span: Span }
 
 // The service that opens on `date`. It may run past midnight.
-pub data ServiceDay { date: time.Date, plan: Plan, span: Span, clock_hours: List<ClockHour> }
+pub data ServiceDay {
+  date: time.Date,
+  plan: Plan,
+  span: Span,
+  clock_hours: List<ClockHour>,
+  runs_into_next: Bool = false,  // The next day opens in the second that this one ends.
+}
 
 // Returns as much of the date's service as has run by `now`, or none if there's been none.
 pub fn service_day(route: Route, date: ServiceDate, now: Moment) -> ServiceDay? {
@@ -20,7 +26,13 @@ pub fn service_day(route: Route, date: ServiceDate, now: Moment) -> ServiceDay? 
   planned = try planned_span(route, local, date)
   next = planned_span(route, local, day_after(date))
   span = try measured_part(planned, next?.start, now.seconds())
-  ServiceDay { date, plan: try route.plan_on(date), span, clock_hours: clock_hours(local, span) }
+  ServiceDay {
+    date,
+    plan: try route.plan_on(date),
+    span,
+    clock_hours: clock_hours(local, span),
+    runs_into_next: next?.start == span.end,
+  }
 }
 
 // The local date, or the one before while its service is still running past midnight.

@@ -67,6 +67,35 @@ test "nights, weekends and days without events aren't gaps" {
   })
 }
 
+test "a day is measured if its only event is in its opening or closing second" {
+  (at, days) = each(("07:59:59", 0), ("08:00:00", 1), ("10:00:00", 1), ("10:00:01", 0))
+  with_blue_loop(() => {
+    wait(2h)
+    expect post_events(new_bus("b1"), [departure("gym", at)]).status() == 200
+    expect dispatcher().get("/routes/blue/laps").int_at("laps.size") == days
+
+    report = anonymous().get("{waits_path}?from=2027-03-01")
+    expect report.int_at("days_measured") == days
+    expect report.int_at("days_without_events") == 1 - days
+    expect report.int_at("hours.size") == 2 * days
+    if days == 1 {
+      expect report.int_at("hours.0.longest_wait_seconds") == 7200
+      expect report.int_at("hours.0.unserved_seconds") == if at == "08:00:00" { 3600 } else { 0 }
+    }
+  })
+}
+
+test "a bus in the second that one day opens doesn't make an outage of the silent day before" {
+  with_blue_loop(() => {
+    never_closes = blue_loop.replace("10:00", "08:00")
+    expect dispatcher().put("/routes/blue", never_closes).status() == 200
+    leave_gym("b1", "08:00", date: "2027-02-24")
+    for (date, days) in [("2027-02-23", 0), ("2027-02-24", 1)] {
+      expect anonymous().get("{waits_path}?from={date}&to={date}").int_at("days_measured") == days
+    }
+  })
+}
+
 test "a stop that every bus skips is unserved, but only while the plan has it" {
   with_blue_loop(() => {
     _ = post_events(new_bus("b1"), [departure("union", "08:10:00")])
