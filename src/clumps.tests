@@ -1,4 +1,5 @@
 import ./diary { events_of, loop_stops }
+import ./driving { Leg }
 import ./event { Event }
 import ./laps { bus_days }
 
@@ -61,6 +62,12 @@ test "with events missing, no one stop or stretch is blamed" {
   expect origins(["a:-0 b:300-310", "b:-320"]) == [:first_seen(AtStop { stop: "b" })]
 }
 
+test "buses are followed back for a whole lap, and no further" {
+  leader = "a:0-10 c:500-510 a:-1000"
+  expect origins([leader, "a:-300 b:600- a:-1010"]) == [:between(Stretch { from: "a", to: "a" })]
+  expect origins([leader, "a:300- b:600- a:-1010"]) == [:first_seen(AtStop { stop: "a" })]
+}
+
 test "buses form a second clump only once they've really parted" {
   leader = "a:0-300 b:600-800"
   expect origins([leader, "a:300-310 b:720-810"]) == [at_stop("a")]
@@ -102,22 +109,100 @@ test "wherever one delay is planted in three laps, that's where the clump is tra
     == [if before == after { at_stop(after) } else { on_stretch(before, after) }]
 }
 
-// Whether the meeting's two buses have events at this point that are `gap` seconds apart.
-fn were_seen(events: [Event], meeting: Meeting, stop: Str, kind: Kind, gap: Int?) -> Bool {
-  here = events.filter(event => event.stop == stop and event.kind == kind)
-  here.any(
-    a => a.bus == meeting.leader
-      and here.any(b => b.bus == meeting.follower and gap == (a.at - b.at).abs())
-  )
+// An event that counts for clumps. `point` counts the points that its bus has gone by.
+data Seen { event: Event, point: Int }
+
+// A visit counts as its first arrival and its last departure, however often the doors open. This
+// goes by NOTES.md, and not by `bus_days`. The events are one bus's, in order, with no ties.
+fn without_reopenings(events: [Event]) -> List<Seen> {
+  var seen = List<Seen>(), point = -1
+  for index, event in events {
+    is_same_visit = events.get(index - 1) is some(last)
+      and last.stop == event.stop
+      and (last.kind is :arrival or event.at - last.at <= 60)
+
+    if not is_same_visit {
+      point += 1
+      while name_of(point) != (event.stop, event.kind) { point += 1 }
+    } else if event.kind is :arrival {
+      continue
+    } else if point % 2 == 0 {
+      point += 1
+    } else {
+      _ = seen.pop()
+    }
+
+    seen.push(Seen { event, point })
+  }
+
+  seen
 }
 
-// A visit counts as one arrival and one departure, however often the doors open.
-fn without_reopenings(events: [Event]) -> List<Event> {
-  days = bus_days(loop_stops, events)
-  events.filter(event => days.any(day => {
-    day.bus == event.bus
-      and day.visits.any(visit => visit.arrived == event.at or visit.departed == event.at)
-  }))
+fn name_of(point: Int) -> (Text, Kind) { (loop_stops[point / 2 % 4], Kind.all[point % 2]) }
+
+// The one way to describe two buses that have just come together.
+fn fair_meeting(seen: [Seen], leader: Seen, follower: Seen) -> Meeting {
+  var place: Place = :first_seen(AtStop { stop: follower.event.stop }), gap_before: Int? = none
+  for back in 1..=8 {
+    first = earlier(seen, leader, back) else continue
+    second = earlier(seen, follower, back) else continue
+    road = Stretch { from: second.stop, to: follower.event.stop }
+    gap_before = (first.at - second.at).abs()
+    place = match back {
+      1 if road.from == road.to => at_stop(road.to)
+      1 => :stretch(road)
+      else => :between(road)
+    }
+
+    break
+  }
+
+  Meeting {
+    place,
+    at: Moment.from_seconds(follower.event.at),
+    leader: leader.event.bus,
+    follower: follower.event.bus,
+    gap_before,
+    gap_after: follower.event.at - leader.event.at,
+  }
+}
+
+fn earlier(seen: [Seen], now: Seen, back: Int) -> Event? {
+  seen.first_where(
+    then => then.event.bus == now.event.bus and then.point == now.point - back
+  )?.event
+}
+
+// Each two buses that go by one point within a minute, with the leader first.
+fn close_pairs(seen: [Seen]) -> List<(Seen, Seen)> {
+  var pairs = List<(Seen, Seen)>()
+  for a in seen {
+    for b in seen {
+      is_close = a.point % 8 == b.point % 8 and 0 <= b.event.at - a.event.at <= 60
+      if is_close and a.event.bus != b.event.bus { pairs.push((a, b)) }
+    }
+  }
+
+  pairs
+}
+
+fn expect_fair(clumps: [Clump], seen: [Seen]) {
+  pairs = close_pairs(seen)
+  for meeting in clumps.flat_map(clump => clump.joins + [clump.origin]) {
+    if meeting.gap_before is some(gap) { expect gap > 60 }
+    then = pairs.filter(((_, follower)) => follower.event.at == meeting.at.seconds())
+    expect then.map(((leader, follower)) => fair_meeting(seen, leader, follower)).has(meeting)
+  }
+
+  sightings = clumps.flat_map(clump => clump.sightings)
+  for (leader, follower) in pairs {
+    expect sightings.any(sighting => {
+      (sighting.stop, sighting.kind) == (leader.event.stop, leader.event.kind)
+        and sighting.at.seconds() <= leader.event.at
+        and sighting.buses.has(leader.event.bus)
+        and sighting.buses.has(follower.event.bus)
+    })
+  }
 }
 
 test "a bus that reopens its doors isn't arriving with the next one" {
@@ -135,42 +220,31 @@ test "in any traffic, buses that are together are in a clump, and each place is 
   diaries = [a, b, c, d].map(
     legs => drive(0, legs.map(((seconds, is_lost)) => (1 + Int(seconds), not is_lost)))
   )
-  events = without_reopenings(all_events(diaries))
-  clumps = clumps_of(diaries)
+  events = all_events(diaries)
+  expect_fair(
+    clumps_of(diaries),
+    events.chunks_by(event => event.bus).flat_map(own => without_reopenings(own)),
+  )
+}
 
-  for meeting in clumps.flat_map(clump => clump.joins + [clump.origin]) {
-    expect meeting.gap_after <= 60
-    if meeting.gap_before is some(gap) { expect gap > 60 }
-    match meeting.place {
-      :stop(at) => {
-        expect were_seen(events, meeting, at.stop, :arrival, meeting.gap_before)
-        expect were_seen(events, meeting, at.stop, :departure, meeting.gap_after)
-      }
-      :stretch(road) => {
-        expect "abcda".contains(road.from + road.to)
-        expect were_seen(events, meeting, road.from, :departure, meeting.gap_before)
-        expect were_seen(events, meeting, road.to, :arrival, meeting.gap_after)
-      }
-      :between(_) | :first_seen(_) => {}
+test "buses that reopen their doors are blamed by the visits that they really made" (
+  a: List<Leg>,
+  b: List<Leg>,
+  c: List<Leg>,
+) {
+  var events = List<Event>(), seen = List<Seen>()
+  for bus, legs in [a, b, c] {
+    trip = driving.drive("{bus}", legs)
+    events.extend(trip.events)
+    for stay in trip.stays {
+      left = stay.departures[stay.departures.size - 1]
+      arrived = Event { ..left, kind: :arrival, at: stay.arrived }
+      seen.push(Seen { event: arrived, point: 2 * stay.distance })
+      seen.push(Seen { event: left, point: 2 * stay.distance + 1 })
     }
   }
 
-  sightings = clumps.flat_map(clump => clump.sightings)
-  for event in events {
-    for other in events {
-      is_at_same_point = (event.stop, event.kind) == (other.stop, other.kind)
-      if not (is_at_same_point and event.bus != other.bus and 0 <= other.at - event.at <= 60) {
-        continue
-      }
-
-      expect sightings.any(seen => {
-        (seen.stop, seen.kind) == (event.stop, event.kind)
-          and seen.at.seconds() <= event.at
-          and seen.buses.has(event.bus)
-          and seen.buses.has(other.bus)
-      })
-    }
-  }
+  expect_fair(find_clumps(loop_stops, 60, bus_days(loop_stops, events)), seen)
 }
 
 type Few = Int where 0 <= it <= 3
