@@ -3,7 +3,7 @@
 import time
 import ./event { Event, Kind }
 import ./service_day { ServiceDay }
-import ./state { EventRow, State }
+import ./state { EventKey, EventRow, State }
 
 // The most events that a route keeps for one date. The limit on each bus stops a faulty one from
 // using up the route's, which in turn bounds the work of a report.
@@ -13,6 +13,22 @@ pub type OverQuota = bus_quota | route_quota
 
 // Returns whether the event is new. If two copies disagree, the bus was full.
 pub fn record(edit state: State, route_id: Str, event: Event, quota: Quota = Quota {}) -> Bool {
+  // An event that's accepted is stored, and no other event changes.
+  spec own_key = key_of(route_id, event)
+  spec was = (old state).events.row(own_key)
+  claim if succeeds {
+    state.events.row(own_key)?.full == (event.full or was?.full == true) and result == (was is none)
+  }
+
+  claim every other: EventKey {
+    other == own_key or state.events.row(other) == (old state).events.row(other)
+  }
+
+  // A repeat is always accepted, and uses up no quota.
+  claim if was is not none {
+    succeeds and identical(state.event_counts, old state.event_counts)
+  }
+
   key = (route_id, event.stop, event.at, event.bus, event.kind.name)
   if state.events.has(key) {
     if event.full { state.events.put(key, EventRow { full: true }) }
@@ -28,6 +44,10 @@ pub fn record(edit state: State, route_id: Str, event: Event, quota: Quota = Quo
   state.event_counts.put((route_id, date, event.bus), from_bus + 1)
   state.events.insert(key, EventRow { full: event.full })
   true
+}
+
+spec fn key_of(route_id: Str, event: Event) -> EventKey {
+  (route_id, event.stop, event.at, event.bus, event.kind.name)
 }
 
 // Includes those in the very second that the day opens or closes.

@@ -1,4 +1,6 @@
 import server/saved_state
+import ./route { Plan }
+import ./service_day { Span }
 
 fn leaves(bus: Str, at: Int, full: Bool = false) -> Event {
   Event { bus, stop: "gym", kind: :departure, at, full }
@@ -29,6 +31,39 @@ test "a quota stops only new events, on its own route and date" {
   expect not record(edit state, "blue", leaves("b1", 1), quota)
   expect record(edit state, "blue", leaves("b1", 86_400), quota)
   expect record(edit state, "red", leaves("b1", 2), quota)
+}
+
+// Each name begins with the one before, so their keys are next to each other in the store.
+const names: List<Text> = ["a", "a1", "a10"]
+
+type NearTheDay = Int where 9 <= it <= 13
+data Posting { route: Few, stop: Few, bus: Few, kind: Kind, at: NearTheDay }
+
+test "a day reads back just its own route's events, at its plan's stops" (
+  posts: List<Posting>,
+  runs_into_next: Bool,
+) {
+  var state = State {}, expected = Set<Event>()
+  for post in posts {
+    (bus, stop) = (names[post.bus], names[post.stop])
+    event = Event { bus, stop, kind: post.kind, at: post.at, full: post.bus == 0 }
+    _ = record(edit state, names[post.route], event)
+    if post.route == 1 and post.stop <= 1 and 10 <= post.at <= 12 { expected.add(event) }
+  }
+
+  date = time.date(Clock.now())
+  plan = Plan { starts: date, stops: ["a1", "a"], hours: [] }
+  day = ServiceDay {
+    date,
+    plan,
+    span: Span { start: 10, end: 12 },
+    clock_hours: [],
+    runs_into_next,
+  }
+
+  found = events_on(state, "a1", day)
+  expect found.size == expected.size and Set.of(found) == expected
+  expect has_events(state, "a1", day) == expected.any(event => event.at < 12 or not runs_into_next)
 }
 
 test "the store refuses a change that drops an event or gives a full bus room" {

@@ -36,7 +36,9 @@ pub State is saved_state.Stored {
       new_row is some(row) and (row.full or not was.full)
     })
 
-    tx.guard_rule("an event is never removed, and a full bus never gains room", events_stand)
+    kept_events =
+      tx.keeps_rule("an event is never removed, and a full bus never gains room", events_stand)
+    proved require kept_events
   }
 
   // A key may be revoked while a request that signed in with it is still running.
