@@ -5,16 +5,22 @@ import error
 import server/auth
 import server/config
 import server/http
+import server/saved_state
 import server/verbs
 import ./state { database }
 
-const bus_role = 0
+pub const bus_role = 0
 pub const dispatcher_role = 1
 
 // Buses and dispatchers share one set of caller ids, so this keeps their names apart.
-const bus_prefix = "bus:"
+pub const bus_prefix = "bus:"
 
 pub fn sign_in(dispatchers: config.Tokens, request: http.SignInRequest) -> auth.SignIn<Text> {
+  // Nobody is signed in as a dispatcher without a token from the server's settings.
+  claim if succeeds and result is :known(caller) and caller.role >= dispatcher_role {
+    auth.verify_token returned some(_)
+  }
+
   if auth.verify_token(request.bearer(), dispatchers) is some(proof) {
     return auth.by_proof(proof, dispatcher_role)
   }
@@ -26,13 +32,23 @@ pub fn sign_in(dispatchers: config.Tokens, request: http.SignInRequest) -> auth.
 }
 
 // A caller who signed in with a bus's key.
-pub check Bus { pub id: Text, pub caller: http.SignedIn<Text> }
+pub check Bus { pub caller: http.SignedIn<Text> }
 
 pub Bus is verbs.Caller<Text> {
   checks = ["bus"]
   fn admit(take by: http.SignedIn<Text>, _given: (), edit _tx: verbs.NoDatabase) -> Bus {
     if by.role != bus_role { fail error.forbidden() }
-    id: Text = by.id.strip_prefix(bus_prefix) else panic("sign_in gives a bus its prefix")
-    Bus { id, caller: by }
+    Bus { caller: by }
   }
+}
+
+// The bus that a change is made for. The rules in state.stet go by the change's own caller, and
+// their proofs don't know that it's the handler's, so each change asks for itself.
+pub fn posting_bus(tx: saved_state.Tx) -> Text {
+  if tx.role != bus_role { fail error.forbidden() }
+  tx.user_id.strip_prefix(bus_prefix) else panic("sign_in gives a bus its prefix")
+}
+
+pub fn check_dispatcher(tx: saved_state.Tx) {
+  if tx.role != dispatcher_role { fail error.forbidden() }
 }

@@ -17,6 +17,16 @@ import ./api/stops
 import ./state { database }
 
 fn add_routes(edit router: http.Router<Text>) {
+  // Every other endpoint is for dispatchers alone, including any that's added later.
+  claim before http.Router.adds(_, endpoint, _) {
+    match endpoint.text {
+      "GET /routes" | "GET /routes/:route_id" | "GET /routes/:route_id/stops/:stop/waits"
+        | "GET /routes/:route_id/stops/:stop/gaps" | "GET /healthz" => not endpoint.writes
+      "POST /routes/:route_id/events" => endpoint.entry is :credential
+      else => endpoint.entry is :staff
+    }
+  }
+
   routes.add_routes(edit router)
   buses.add_routes(edit router)
   events.add_routes(edit router)

@@ -3,6 +3,7 @@ import error
 import time
 import server/saved_state
 import server/store
+import ./access { bus_prefix, bus_role, dispatcher_role }
 import ./route { Route }
 
 // A bus that may post events. Only the hash of its key is kept.
@@ -39,6 +40,20 @@ pub State is saved_state.Stored {
     kept_events =
       tx.keeps_rule("an event is never removed, and a full bus never gains room", events_stand)
     proved require kept_events
+
+    only_own_bus = after.events.all_changes(before.events, ((_, _, _, bus, _), _, _) => {
+      tx.role == bus_role and tx.user_id == "{bus_prefix}{bus}"
+    })
+
+    kept_own_bus = tx.keeps_rule("only a bus can post its events", only_own_bus)
+    proved require kept_own_bus
+
+    only_dispatchers = tx.role == dispatcher_role
+      or (after.routes.all_changes(before.routes, (_, _, _) => false)
+        and after.buses.all_changes(before.buses, (_, _, _) => false))
+
+    kept_dispatchers = tx.keeps_rule("only dispatchers can change routes or keys", only_dispatchers)
+    proved require kept_dispatchers
   }
 
   // A key may be revoked while a request that signed in with it is still running.

@@ -5,6 +5,7 @@ import json { Json }
 import server/auth
 import server/http { Request, Response, Staff }
 import server/verbs { Verbs }
+import ../access { check_dispatcher }
 import ../route { Id }
 import ../state { BusKey, database }
 
@@ -22,7 +23,8 @@ fn list(_: Staff<Text>, request: Request) -> Fleet {
 
 // The new key replaces any that the bus had.
 fn issue_key(dispatcher: Staff<Text>, request: Request, bus: Id) -> Response {
-  database.write(request, dispatcher, (state, _) => {
+  database.write(request, dispatcher, (state, tx) => {
+    check_dispatcher(tx)
     token = auth.new_token()
     state.buses.put(bus, BusKey { hash: codec.hex(token.hash) })
     http.json(201, json.object().put("bus", bus).finish()).with_token("key", token)
@@ -30,7 +32,8 @@ fn issue_key(dispatcher: Staff<Text>, request: Request, bus: Id) -> Response {
 }
 
 fn revoke_key(dispatcher: Staff<Text>, request: Request, bus: Id) -> Response {
-  database.write(request, dispatcher, (state, _) => {
+  database.write(request, dispatcher, (state, tx) => {
+    check_dispatcher(tx)
     if not state.buses.has(bus) { fail error.not_found() }
     state.buses.remove(bus)
     http.empty(204)

@@ -3,7 +3,7 @@ import error
 import json { Json }
 import server/http { Request, Response }
 import server/verbs { Verbs }
-import ../access { Bus }
+import ../access { Bus, posting_bus }
 import ../event { Event, Kind }
 import ../history
 import ../route { Id, Route }
@@ -24,12 +24,13 @@ data Receipt is Json { added: Int, repeated: Int }
 // Saves all of the batch, or none of it.
 fn post(bus: Bus, request: Request, route_id: Id, batch: Batch) -> Response {
   database.write(request, bus.caller, (state, tx) => {
+    bus_id = posting_bus(tx)
     check_events(error.found(state.routes.get(route_id)), batch.events, tx.now)
 
     var added = 0
     for posted in batch.events {
       event = Event {
-        bus: bus.id,
+        bus: bus_id,
         stop: posted.stop,
         kind: posted.kind,
         at: posted.at.seconds(),

@@ -3,6 +3,7 @@ import error
 import json { Json }
 import server/http { Anyone, Request, Response, Staff }
 import server/verbs { Verbs }
+import ../access { check_dispatcher }
 import ../route { Id, Route }
 import ../state { database }
 
@@ -30,7 +31,8 @@ fn show(_: Anyone, request: Request, route_id: Id) -> Route {
 }
 
 fn save(dispatcher: Staff<Text>, request: Request, route_id: Id, route: Route) -> Response {
-  database.write(request, dispatcher, (state, _) => {
+  database.write(request, dispatcher, (state, tx) => {
+    check_dispatcher(tx)
     is_new = not state.routes.has(route_id)
     state.routes.put(route_id, route)
     http.json_of(if is_new { 201 } else { 200 }, route)
