@@ -3,11 +3,25 @@ import time
 import ./service_day { ClockHour, Span }
 import ./spacing { Seconds }
 
+part proofs/waits
+
+// Someone who turns up in the middle of a second, so they wait half a second less than `wait`.
+// Claims put one at the stop in every second, where the code works with whole groups.
+spec data Rider { wait: Int, is_served: Bool }
+
 // Those who turn up during one gap and in one hour. Their waits are spread evenly over a range,
 // which is as wide as the time in which they turn up.
 data Riders { shortest_wait: Int, longest_wait: Int, are_served: Bool }
+  where 0 <= shortest_wait < longest_wait
 
 fn Riders.seconds(self) -> Int { @longest_wait - @shortest_wait }
+
+spec fn Riders.members(self) -> List<Rider> {
+  range_list(0, @longest_wait - @shortest_wait)
+    .map(later => Rider { wait: @longest_wait - later, is_served: @are_served })
+}
+
+spec fn members_of(groups: [Riders]) -> List<Rider> { groups.flat_map(group => group.members()) }
 
 // A wait runs to the end of its gap, even if that's in a later hour.
 fn riders_in(gap: Span, hour: Span, are_served: Bool) -> Riders? {
@@ -18,6 +32,11 @@ fn riders_in(gap: Span, hour: Span, are_served: Bool) -> Riders? {
 
 // One stop's riders, over any number of days.
 pub type Waits { by_hour: List<List<Riders>> }
+  claim @by_hour.size == 24
+
+spec fn Waits.riders(self, hour: Int) -> List<Rider> {
+  if 0 <= hour < @by_hour.size { members_of(@by_hour[hour]) } else { [] }
+}
 
 pub fn Waits.new() -> Waits { Waits { by_hour: List.filled(24, List<Riders>()) } }
 
@@ -41,10 +60,35 @@ pub data TypicalWait {
   unserved_seconds: Int,  // the part of that time after the day's last bus with room
 }
 
+spec fn TypicalWait.describes(self, riders: [Rider]) -> Bool {
+  tenths_waited = riders.sum(rider => 10 * rider.wait - 5)
+  @measured_seconds == riders.size
+    and 0 <= @average_wait_seconds.units * riders.size - tenths_waited < riders.size
+    and is_percentile(@median_wait_seconds, 50, riders)
+    and is_percentile(@nine_in_ten_wait_seconds, 90, riders)
+    and is_percentile(@longest_wait_seconds, 100, riders)
+    and @unserved_seconds == riders.count(rider => not rider.is_served)
+}
+
+spec fn is_percentile(wait: Int, percent: Int, riders: [Rider]) -> Bool {
+  100 * done_within(wait - 1, riders) < percent * riders.size <= 100 * done_within(wait, riders)
+}
+
+spec fn done_within(wait: Int, riders: [Rider]) -> Int { riders.count(rider => rider.wait <= wait) }
+
 // Leaves out the hours that had no service.
 pub fn Waits.typical(self) -> List<TypicalWait> {
+  // Each hour that has riders is shown once, in order, with the figures of its own riders.
+  claim result.map(shown => Int(shown.hour))
+    == range_list(0, 24).filter(hour => @riders(hour).size > 0)
+  claim every shown in result { shown.describes(@riders(shown.hour)) }
+
   var typical = List<TypicalWait>()
   for hour, riders in @by_hour {
+    invariant typical.map(shown => Int(shown.hour))
+      == range_list(0, hour).filter(earlier => @riders(earlier).size > 0)
+    invariant every shown in typical { shown.describes(@riders(shown.hour)) }
+
     if not riders.is_empty() { typical.push(summarize(hour, riders)) }
   }
 
@@ -52,6 +96,9 @@ pub fn Waits.typical(self) -> List<TypicalWait> {
 }
 
 fn summarize(hour: time.Hour, riders: [Riders]) -> TypicalWait {
+  claim result.hour == hour and result.describes(members_of(riders))
+
+  proof totals_by_group(riders)
   measured_seconds = riders.sum(group => group.seconds())
   twice_total = riders.sum(group => group.seconds() * (group.shortest_wait + group.longest_wait))
   TypicalWait {
@@ -66,15 +113,29 @@ fn summarize(hour: time.Hour, riders: [Riders]) -> TypicalWait {
 }
 
 fn longest_wait(riders: [Riders]) -> Int {
-  riders.max_by(group => group.longest_wait)?.longest_wait else panic("the hour has riders")
+  claim result > 0 and is_percentile(result, 100, members_of(riders))
+
+  worst = riders.max_by(group => group.longest_wait) else panic("the hour has riders")
+  proof longest_is_last_done(riders, worst)
+  worst.longest_wait
 }
 
 // The fewest whole seconds within which `percent` of the waits are over.
 fn percentile(riders: [Riders], percent: Int) -> Int {
+  require 0 < percent <= 100
+  claim is_percentile(result, percent, members_of(riders))
+
+  proof totals_by_group(riders)
+  proof done_by_group(-1, riders)
   everyone = riders.sum(group => group.seconds())
   var low = 0, high = longest_wait(riders)
   while low < high {
+    invariant 0 <= low <= high
+    invariant 100 * done_within(low - 1, members_of(riders)) < percent * everyone
+    invariant percent * everyone <= 100 * done_within(high, members_of(riders))
+
     wait = (low + high) / 2
+    proof done_by_group(wait, riders)
     done = riders.sum(group => (wait - group.shortest_wait).clamp(0, group.seconds()))
     if done * 100 >= everyone * percent { high = wait } else { low = wait + 1 }
   }
