@@ -23,6 +23,13 @@ pub fn gaps_at(stop: Str, day: Span, events: [Event]) -> List<Span> {
     }
   }
 
+  // Every such bus ends a gap, even one that leaves right at closing.
+  claim every event in events {
+    if takes_riders(event, stop) and event.at <= day.end {
+      event.at <= result[result.size - 1].start
+    }
+  }
+
   pickups = events
     .filter(event => event.stop == stop and event.kind is :departure and not event.full)
     .map(event => event.at)
@@ -36,7 +43,7 @@ pub fn gaps_at(stop: Str, day: Span, events: [Event]) -> List<Span> {
   cut(day, pickups)
 }
 
-spec fn takes_riders(event: Event, stop: Str) -> Bool {
+pub spec fn takes_riders(event: Event, stop: Str) -> Bool {
   event.stop == stop and event.kind is :departure and not event.full
 }
 

@@ -1,5 +1,7 @@
 // The waits of riders who turn up at a stop at a random moment, by the hour when they turn up.
 import time
+import ./event { Event }
+import ./gaps { gaps_at, takes_riders }
 import ./service_day { ClockHour, Span }
 import ./spacing { Seconds }
 
@@ -8,6 +10,39 @@ part proofs/waits
 // Someone who turns up in the middle of a second, so they wait half a second less than `wait`.
 // Claims put one at the stop in every second, where the code works with whole groups.
 spec data Rider { wait: Int, is_served: Bool }
+
+// They wait for the next bus that leaves with room, or else until the day ends.
+spec fn rider_at(second: Int, stop: Str, day: Span, events: [Event]) -> Rider {
+  boards = events
+    .filter(event => takes_riders(event, stop) and second < event.at <= day.end)
+    .map(event => event.at)
+    .min()
+
+  Rider { wait: (boards else day.end) - second, is_served: boards is not none }
+}
+
+pub proof fn full_buses_change_no_wait(second: Int, stop: Str, day: Span, events: [Event]) {
+  claim rider_at(second, stop, day, events)
+    == rider_at(second, stop, day, events.filter(event => not event.full))
+}
+
+pub proof fn filling_up_shortens_no_wait(
+  second: Int,
+  stop: Str,
+  day: Span,
+  others: [Event],
+  event: Event,
+) {
+  require others.size < Size.max_items()
+  claim rider_at(second, stop, day, others + [Event { ..event, full: true }]).wait
+    >= rider_at(second, stop, day, others + [event]).wait
+}
+
+// A rider for each second of the service day that's in `part`.
+spec fn riders_during(part: Span, stop: Str, day: Span, events: [Event]) -> List<Rider> {
+  range_list(max(part.start, day.start), min(part.end, day.end))
+    .map(second => rider_at(second, stop, day, events))
+}
 
 // Those who turn up during one gap and in one hour. Their waits are spread evenly over a range,
 // which is as wide as the time in which they turn up.
@@ -38,15 +73,84 @@ spec fn Waits.riders(self, hour: Int) -> List<Rider> {
   if 0 <= hour < @by_hour.size { members_of(@by_hour[hour]) } else { [] }
 }
 
-pub fn Waits.new() -> Waits { Waits { by_hour: List.filled(24, List<Riders>()) } }
+pub fn Waits.new() -> Waits {
+  claim every hour in 0..24 { result.riders(hour).size == 0 }
+
+  Waits { by_hour: List.filled(24, List<Riders>()) }
+}
+
+pub fn Waits.add_day(edit self, stop: Str, day: Span, events: [Event], clock_hours: [ClockHour]) {
+  // Each hour gains a rider for each of its seconds, and nobody else.
+  claim every hour in 0..24 {
+    @riders(hour) == (old self).riders(hour) + riders_of_hour(hour, clock_hours, stop, day, events)
+  }
+
+  gaps = gaps_at(stop, day, events)
+  prove every index in 0..gaps.size {
+    every second in gaps[index].start..gaps[index].end {
+      rider_at(second, stop, day, events)
+        == Rider { wait: gaps[index].end - second, is_served: index + 1 < gaps.size }
+    }
+  }
+
+  for done, part in clock_hours {
+    invariant @by_hour.size == 24
+    invariant every hour in 0..24 {
+      members_of(@by_hour[hour])
+        == (old self).riders(hour) + riders_of_hour(hour, clock_hours[..done], stop, day, events)
+    }
+
+    groups = groups_during(part.span, gaps)
+    prove members_of(groups) == riders_during(part.span, stop, day, events)
+    prove members_of(@by_hour[part.hour] + groups)
+      == members_of(@by_hour[part.hour]) + members_of(groups)
+    @by_hour[part.hour].append(groups)
+  }
+}
+
+spec fn riders_of_hour(
+  hour: Int,
+  clock_hours: [ClockHour],
+  stop: Str,
+  day: Span,
+  events: [Event],
+) -> List<Rider> {
+  clock_hours.flat_map(part => if part.hour == hour {
+    riders_during(part.span, stop, day, events)
+  } else {
+    []
+  })
+}
 
 // `gaps` are as `gaps_at` returns them, so no bus ends the last one.
-pub fn Waits.add_day(edit self, gaps: [Span], clock_hours: [ClockHour]) {
-  for part in clock_hours {
-    for index, gap in gaps {
-      riders = riders_in(gap, part.span, are_served: index + 1 < gaps.size) else continue
-      @by_hour[part.hour].push(riders)
+fn groups_during(part: Span, gaps: [Span]) -> List<Riders> {
+  proved require gaps.size >= 1, every i in 1..gaps.size { gaps[i - 1].end == gaps[i].start }
+  spec first = max(part.start, gaps[0].start)
+  claim members_of(result).size == max(min(part.end, gaps[gaps.size - 1].end) - first, 0)
+  claim every later, rider in members_of(result) { waits_out_gap(rider, first + later, gaps) }
+
+  var groups = List<Riders>()
+  for index, gap in gaps {
+    invariant members_of(groups).size
+      == if index == 0 { 0 } else { max(min(part.end, gaps[index - 1].end) - first, 0) }
+    invariant every later, rider in members_of(groups) { waits_out_gap(rider, first + later, gaps) }
+
+    riders = riders_in(gap, part, are_served: index + 1 < gaps.size) else continue
+    prove members_of(groups + [riders]) == members_of(groups) + riders.members()
+    prove every later, rider in riders.members() {
+      waits_out_gap(rider, first + members_of(groups).size + later, gaps)
     }
+
+    groups.push(riders)
+  }
+
+  groups
+}
+
+spec fn waits_out_gap(rider: Rider, second: Int, gaps: [Span]) -> Bool {
+  any index, gap in gaps {
+    gap.start <= second < gap.end
+      and rider == Rider { wait: gap.end - second, is_served: index + 1 < gaps.size }
   }
 }
 

@@ -1,6 +1,3 @@
-import ./event { Event }
-import ./gaps { gaps_at }
-
 // A small day, whose two "hours" last 40 and 60 seconds.
 const day = Span { start: 10, end: 110 }
 
@@ -23,7 +20,7 @@ fn typical(days: [List<Departure>], clock_hours: [ClockHour] = hours) -> List<Ty
       full: bus.full,
     })
 
-    waits.add_day(gaps_at("gym", day, events), clock_hours)
+    waits.add_day("gym", day, events, clock_hours)
   }
 
   waits.typical()

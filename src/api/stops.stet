@@ -50,7 +50,7 @@ fn show_waits(
     var waits = Waits.new()
     for day in measured {
       events = history.events_at(state, route_id, stop, day)
-      waits.add_day(gaps_at(stop, day.span, events), day.clock_hours)
+      waits.add_day(stop, day.span, events, day.clock_hours)
     }
 
     WaitsReport {
