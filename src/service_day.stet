@@ -22,6 +22,11 @@ pub data ServiceDay {
 
 // Returns as much of the date's service as has run by `now`, or none if there's been none.
 pub fn service_day(route: Route, date: ServiceDate, now: Moment) -> ServiceDay? {
+  // Each second of the day is in one of its clock hours, and none is in the future.
+  claim if result is some(day) {
+    fill(day.clock_hours, day.span.start, day.span.end) and day.span.end <= now.seconds()
+  }
+
   local = route.local_zone()
   planned = try planned_span(route, local, date)
   next = planned_span(route, local, day_after(date))
@@ -83,8 +88,12 @@ fn measured_part(planned: Span, next_opens: Int?, now: Int) -> Span? {
 }
 
 fn clock_hours(local: Zone, span: Span) -> List<ClockHour> {
+  claim fill(result, span.start, span.end)
+
   var hours = List<ClockHour>(), start = span.start
   while start < span.end {
+    invariant start <= span.end and fill(hours, span.start, start)
+
     moment = Moment.from_seconds(start)
     clock = local.to_local(moment).time
     var end = min(span.end, start + 3600 - clock.minute * 60 - clock.second)
@@ -94,4 +103,12 @@ fn clock_hours(local: Zone, span: Span) -> List<ClockHour> {
   }
 
   hours
+}
+
+// Whether the hours run from `start` to `end`, each beginning where the one before it ends.
+spec fn fill(hours: [ClockHour], start: Int, end: Int) -> Bool {
+  if hours.size == 0 { return start == end }
+  hours[0].span.start == start
+    and hours[hours.size - 1].span.end == end
+    and every i in 1..hours.size { hours[i - 1].span.end == hours[i].span.start }
 }
