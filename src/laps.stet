@@ -1,6 +1,7 @@
 // Rebuilds a bus's day from its events: first its visits to stops, and then its laps.
 import ./event { Event, Kind }
 import ./route { Id }
+import ./stays { are_visits_of, position_in, stays_of, summarizes }
 
 // A bus that reports the stop again this soon after leaving it has only reopened its doors.
 const reopening_seconds = 60
@@ -16,43 +17,132 @@ pub data Visit {
   is_standing: Bool = false,  // It has reported arriving, and not leaving since.
 }
 
-pub data BusDay { bus: Text, visits: List<Visit> }
+// `reports` are the bus's events, in the order that they're taken to have happened.
+pub data BusDay { bus: Text, visits: List<Visit>, reports: ProofOnly<List<Event>> }
 
 // The events may be in any order, and have to be at these stops. The result is in order of bus.
 pub fn bus_days(stops: [Id], events: [Event]) -> List<BusDay> {
-  var positions = Map<Text, Int>(), days = List<BusDay>()
-  for position, stop in stops { positions[stop] = position }
-  for bus, own in events.group_by(event => event.bus) {
-    days.push(BusDay { bus, visits: visits_from(positions, own.sorted_by(event => event.at)) })
+  // Each bus has one day, which is made from all of its events and no others, in order of time.
+  claim every event in events {
+    any day in result { day.bus == event.bus }
+  }
+
+  claim has_no_bus_twice(result)
+  claim every day in result { day.is_made_from(events) }
+
+  // Its visits and laps are exactly those that the rules give.
+  claim every day in result { are_visits_of(day.visits, stops, day.reports) }
+
+  positions = positions_of(stops)
+  var days = List<BusDay>()
+  by_bus = events.group_by(event => event.bus)
+  for bus, own in by_bus {
+    invariant every day in days { not _rest.has(day.bus) }
+    invariant every event in events {
+      _rest.has(event.bus) or any day in days { day.bus == event.bus }
+    }
+
+    invariant has_no_bus_twice(days)
+    invariant every day in days { day.is_made_from(events) }
+    invariant every day in days { are_visits_of(day.visits, stops, day.reports) }
+
+    reports = in_road_order(positions, own.sorted_by(event => event.at))
+    visits = visits_from(positions, reports, proof_only(stops))
+    days.push(BusDay { bus, visits, reports: proof_only(reports) })
   }
 
   days.sort_by(day => day.bus[..])
   days
 }
 
-fn visits_from(positions: Map<Text, Int>, events: [Event]) -> List<Visit> {
-  // A visit only takes riders when its bus leaves that stop with room.
-  claim every visit in result { picks_up_with_room(visit, positions, events) }
+pub spec fn has_no_bus_twice(days: [BusDay]) -> Bool {
+  every j in 0..days.size {
+    every i in 0..j { days[i].bus != days[j].bus }
+  }
+}
 
-  var visits = List<Visit>()
-  for same_second in events.chunks_by(event => event.at) {
-    invariant every visit in visits { picks_up_with_room(visit, positions, events) }
+spec fn BusDay.is_made_from(self, events: [Event]) -> Bool {
+  is_permutation(@reports, events.filter(event => event.bus == @bus)) and is_in_time_order(@reports)
+}
+
+spec fn is_in_time_order(events: [Event]) -> Bool {
+  every i in 1..events.size { events[i - 1].at <= events[i].at }
+}
+
+fn positions_of(stops: [Id]) -> Map<Text, Int> {
+  claim are_positions_of(result, stops)
+
+  var positions = Map<Text, Int>()
+  for position, stop in stops {
+    invariant are_positions_of(positions, stops[..position])
+
+    positions[stop] = position
+  }
+
+  positions
+}
+
+spec fn are_positions_of(positions: Map<Text, Int>, stops: [Id]) -> Bool {
+  every stop, position in positions { position >= 0 and position == position_in(stops, stop) }
+}
+
+// Settles the order of events that are in the same second.
+fn in_road_order(positions: Map<Text, Int>, events: [Event]) -> List<Event> {
+  claim is_permutation(result, events)
+  claim result.size == events.size and every i in 0..events.size { result[i].at == events[i].at }
+
+  var ordered = List<Event>()
+  seconds = events.chunks_by(event => event.at)
+  for index, same_second in seconds {
+    spec done = seconds[..index].flat_map(run => run)
+
+    invariant is_permutation(ordered, done)
+    invariant ordered.size == done.size and every i in 0..done.size { ordered[i].at == done[i].at }
 
     // The clock can't order these, so take them in the order that the bus would reach them. A bus
     // arrives before it leaves, unless it's already standing at that stop.
-    here = visits.last()?.position else 0
-    is_standing = visits.last()?.is_standing else false
-    in_order = same_second.sorted_by(event => {
+    here = if ordered.last() is some(last) { position_of(positions, last) } else { 0 }
+    is_standing = ordered.last()?.kind == Kind.arrival
+    ordered.append(same_second.sorted_by(event => {
       stops_ahead = (position_of(positions, event) - here).floor_mod(positions.size)
       first: Kind = if is_standing and stops_ahead == 0 { :departure } else { :arrival }
       (stops_ahead, event.kind != first)
-    })
+    }))
+  }
 
-    for event in in_order {
-      invariant every visit in visits { picks_up_with_room(visit, positions, events) }
+  ordered
+}
 
-      add_event(edit visits, position_of(positions, event), event)
+fn visits_from(
+  positions: Map<Text, Int>,
+  reports: [Event],
+  stops: ProofOnly<List<Id>>,
+) -> List<Visit> {
+  proved require are_positions_of(positions, stops)
+  claim are_visits_of(result, stops, reports)
+
+  // A visit only takes riders when its bus leaves that stop with room.
+  claim every visit in result { picks_up_with_room(visit, positions, reports) }
+
+  var visits = List<Visit>()
+  for index, event in reports {
+    invariant are_visits_of(visits, stops, reports[..index])
+    invariant every visit in visits { picks_up_with_room(visit, positions, reports) }
+
+    spec before = visits
+    spec was = stays_of(reports[..index])
+    spec now = stays_of(reports[..index + 1])
+    position = position_of(positions, event)
+    prove reports[..index + 1][..index] == reports[..index]
+    prove position == position_in(stops, event.stop)
+    prove if index > 0 {
+      summarizes(before[before.size - 1], stops, was[was.size - 1])
     }
+
+    add_event(edit visits, position, event)
+    prove visits.size == now.size
+    prove summarizes(visits[visits.size - 1], stops, now[now.size - 1])
+    prove every i in 0..visits.size - 1 { visits[i] == before[i] and now[i] == was[i] }
   }
 
   visits

@@ -1,0 +1,71 @@
+// What visits and laps mean, as NOTES.md gives them, for the claims in laps.stet. It shares no code
+// or constants with that file. `reports` are always one bus's events, in order.
+import ./event { Event }
+import ./laps { Visit }
+import ./route { Id }
+
+pub spec fn is_same_visit(report: Event, next: Event) -> Bool {
+  next.stop == report.stop and (report.kind is :arrival or next.at - report.at <= 60)
+}
+
+// A *stay* is the reports of one visit.
+pub spec fn stays_of(reports: [Event]) -> List<List<Event>> {
+  claim (result.size == 0) == (reports.size == 0)
+  claim if result.last() is some(stay) {
+    stay.size > 0 and stay[stay.size - 1] == reports[reports.size - 1]
+  }
+
+  last = reports.last() else return []
+  stays = stays_of(reports[..reports.size - 1])
+  if reports.size > 1 and is_same_visit(reports[reports.size - 2], last) {
+    stays.with_item_at(stays.size - 1, stays[stays.size - 1] + [last])
+  } else {
+    stays + [[last]]
+  }
+}
+
+pub spec fn are_visits_of(visits: [Visit], stops: [Id], reports: [Event]) -> Bool {
+  stays = stays_of(reports)
+  visits.size == stays.size
+    and (every i in 0..visits.size { summarizes(visits[i], stops, stays[i]) })
+    and (every i in 0..visits.size {
+      visits[i].lap == lap_after(visits.get(i - 1), visits[i].position)
+    })
+    and (if visits.last() is some(last) { last.lap == lap_reached(stops, reports) })
+}
+
+pub spec fn summarizes(visit: Visit, stops: [Id], stay: [Event]) -> Bool {
+  first = stay.first() else return false
+  left = stay.filter(report => report.kind is :departure).last()
+  left_with_room = stay.filter(report => report.kind is :departure and not report.full).last()
+  visit.position >= 0
+    and (every report in stay { visit.position == position_in(stops, report.stop) })
+    and visit.arrived == (if first.kind is :arrival { some(first.at) } else { none })
+    and visit.departed == left?.at
+    and visit.last_pickup == left_with_room?.at
+    and visit.full == (left else first).full
+    and visit.is_standing == (stay[stay.size - 1].kind is :arrival)
+}
+
+spec fn lap_after(previous: Visit?, position: Int) -> Int {
+  last = previous else return 1
+  if position <= last.position { last.lap + 1 } else { last.lap }
+}
+
+// The lap that the bus is on after these reports.
+pub spec fn lap_reached(stops: [Id], reports: [Event]) -> Int {
+  if reports.size < 2 { return 1 }
+  (report, next) = (reports[reports.size - 2], reports[reports.size - 1])
+  goes_round = not is_same_visit(report, next)
+    and position_in(stops, next.stop) <= position_in(stops, report.stop)
+
+  lap_reached(stops, reports[..reports.size - 1]) + if goes_round { 1 } else { 0 }
+}
+
+// It's -1 for a stop that isn't in the loop.
+pub spec fn position_in(stops: [Id], stop: Str) -> Int {
+  claim result == -1 or (0 <= result < stops.size and stops[result] == stop)
+
+  last = stops.last() else return -1
+  if last == stop { stops.size - 1 } else { position_in(stops[..stops.size - 1], stop) }
+}
