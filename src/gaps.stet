@@ -1,6 +1,6 @@
 // Cuts a service day at one stop into the gaps between the buses that a rider could board.
 import ./event { Event }
-import ./laps { BusDay }
+import ./laps { BusDay, Visit }
 import ./service_day { Span }
 
 // The first gap starts at opening, and the last one is ended by the end of the day and not by a
@@ -62,12 +62,50 @@ fn cut(day: Span, times: [Int]) -> List<Span> {
 // The seconds from each bus to the next, at the stop with this position in the loop. A visit is one
 // bus, at its last departure with room.
 pub fn gaps_between_buses(position: Int, buses: [BusDay]) -> List<Int> {
+  // There's one gap fewer than there are visits that took riders, and each runs to the next one.
+  spec times = pickup_times(position, buses)
+  claim result.size == max(times.size - 1, 0)
+  claim any in_order: List<Int> {
+    is_permutation(in_order, times)
+      and in_order.is_sorted()
+      and in_order.size == times.size
+      and every i in 1..in_order.size { result.get(i - 1) == in_order[i] - in_order[i - 1] }
+  }
+
   pickups = buses
     .flat_map(day => day.visits.filter(visit => visit.position == position))
     .filter_map(visit => visit.last_pickup)
     .sorted()
 
+  prove is_permutation(pickups, times) by { pickups_by_bus(position, buses) }
+
   var gaps = List<Int>()
   for later in 1..pickups.size { gaps.push(pickups[later] - pickups[later - 1]) }
   gaps
+}
+
+spec fn pickup_times(position: Int, buses: [BusDay]) -> List<Int> {
+  buses
+    .flat_map(day => day.visits)
+    .filter(visit => visit.position == position and visit.last_pickup is not none)
+    .map(visit => visit.last_pickup else 0)
+}
+
+proof fn pickups_by_bus(position: Int, buses: [BusDay]) {
+  claim pickup_times(position, buses)
+    == buses
+      .flat_map(day => day.visits.filter(visit => visit.position == position))
+      .filter_map(visit => visit.last_pickup)
+
+  if buses.last() is some(day) {
+    pickups_by_bus(position, buses[..buses.size - 1])
+    pickups_of_one_bus(position, day.visits)
+  }
+}
+
+proof fn pickups_of_one_bus(position: Int, visits: [Visit]) {
+  claim visits.filter(visit => visit.position == position).filter_map(visit => visit.last_pickup)
+    == visits
+      .filter(visit => visit.position == position and visit.last_pickup is not none)
+      .map(visit => visit.last_pickup else 0)
 }

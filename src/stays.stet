@@ -62,6 +62,38 @@ pub spec fn lap_reached(stops: [Id], reports: [Event]) -> Int {
   lap_reached(stops, reports[..reports.size - 1]) + if goes_round { 1 } else { 0 }
 }
 
+// Whether the bus reports leaving again, or arriving again and perhaps leaving at any later time.
+spec fn is_reopening(left: Event, reports: [Event]) -> Bool {
+  again = reports.first() else return false
+  left.kind is :departure
+    and again.at - left.at <= 60
+    and (reports.size == 1 or (reports.size == 2 and again.kind is :arrival))
+    and every report in reports { report.stop == left.stop and report.at >= left.at }
+}
+
+// Reopening the doors within a minute never adds a lap, whatever the bus does before and after.
+pub proof fn reopening_adds_no_lap(
+  stops: [Id],
+  earlier: [Event],
+  reopening: [Event],
+  later: [Event],
+) {
+  require earlier.last() is some(left) and is_reopening(left, reopening)
+  claim lap_reached(stops, earlier + reopening + later) <= lap_reached(stops, earlier + later)
+
+  if later.size > 0 {
+    rest = later[..later.size - 1]
+    reopening_adds_no_lap(stops, earlier, reopening, rest)
+    prove (earlier + reopening + later)[..earlier.size + reopening.size + rest.size]
+      == earlier + reopening + rest
+    prove (earlier + later)[..earlier.size + rest.size] == earlier + rest
+  } else {
+    prove (earlier + reopening)[..earlier.size] == earlier
+    prove lap_reached(stops, (earlier + reopening)[..earlier.size + 1])
+      == lap_reached(stops, earlier)
+  }
+}
+
 // It's -1 for a stop that isn't in the loop.
 pub spec fn position_in(stops: [Id], stop: Str) -> Int {
   claim result == -1 or (0 <= result < stops.size and stops[result] == stop)
