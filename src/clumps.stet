@@ -6,8 +6,11 @@
 import graph { UnionFind }
 import json { Json }
 import ./event { Kind }
-import ./laps { BusDay }
+import ./laps { BusDay, Visit, has_no_bus_twice }
 import ./route { Id }
+import ./stays { are_visits_of }
+
+part blame, proofs/clumps
 
 pub data AtStop { stop: Text }
 pub data Stretch { from: Text, to: Text }
@@ -50,14 +53,32 @@ type Traffic {
   passes: List<Pass>,      // by bus, and then by step
   runs: List<List<Size>>,  // passes of one point, each within `clump_seconds` of the one before
   run_of: List<Size>,      // for each pass
+  buses: ProofOnly<List<BusDay>>,
 }
+  claim every pass in @passes { is_reported(pass, @stops, @buses) }
+  claim go_forward(@passes)
+  claim every run in @runs { is_together(run, @passes, 2 * @stops.size, @clump_seconds) }
+  claim runs_are_apart(@run_of, @passes, 2 * @stops.size, @clump_seconds)
 
 // Returns the clumps in the order that they formed.
 pub fn find_clumps(stops: [Id], clump_seconds: Int, buses: [BusDay]) -> List<Clump> {
+  proved require are_bus_days(buses, stops)
+
+  // A clump is only blamed on a place that two of its buses entered apart and left together.
+  claim every clump in result { clump.is_fair(stops, clump_seconds, buses) }
+
   traffic = Traffic.new(stops, clump_seconds, buses)
   var linked = UnionFind.new(), meetings = List.filled(traffic.runs.size, List<Meeting>())
   for index, run in traffic.runs {
+    invariant every found in meetings {
+      every meeting in found { meeting.is_fair(stops, clump_seconds, buses) }
+    }
+
     for rank in 1..run.size {
+      invariant every found in meetings {
+        every meeting in found { meeting.is_fair(stops, clump_seconds, buses) }
+      }
+
       (leader, follower) = (run[rank - 1], run[rank])
       if traffic.is_same_bus(leader, follower) { continue }
       match traffic.earlier_run(run[..rank], follower) {
@@ -75,6 +96,8 @@ pub fn find_clumps(stops: [Id], clump_seconds: Int, buses: [BusDay]) -> List<Clu
   }
 
   for _, runs in runs_by_clump {
+    invariant every clump in clumps { clump.is_fair(stops, clump_seconds, buses) }
+
     clumps.push(
       Clump.of(runs.flat_map(run => meetings[run]), runs.map(run => traffic.sighting(run)))
     )
@@ -86,6 +109,8 @@ pub fn find_clumps(stops: [Id], clump_seconds: Int, buses: [BusDay]) -> List<Clu
 
 fn Clump.of(take meetings: List<Meeting>, take sightings: List<Sighting>) -> Clump {
   require not meetings.is_empty()  // Links only lead back in time, so they end at a meeting.
+  claim (old meetings).has(result.origin)
+    and every join in result.joins { (old meetings).has(join) }
 
   meetings.sort_by(meeting => meeting.at)
   sightings.sort_by(sighting => sighting.at)
@@ -95,29 +120,120 @@ fn Clump.of(take meetings: List<Meeting>, take sightings: List<Sighting>) -> Clu
 }
 
 fn Traffic.new(stops: [Id], clump_seconds: Int, buses: [BusDay]) -> Traffic {
-  passes = buses.flat_map(day => passes_of(day, stops.size))
-  points = 2 * stops.size
+  proved require are_bus_days(buses, stops)
+  claim result.stops == stops
+    and result.clump_seconds == clump_seconds
+    and identical(result.buses, proof_only(buses))
+
+  passes = all_passes(stops, buses)
+  (runs, run_of) = find_runs(passes, 2 * stops.size, clump_seconds)
+  Traffic { stops, clump_seconds, passes, runs, run_of, buses: proof_only(buses) }
+}
+
+// Returns the runs, and the run that each pass is in.
+fn find_runs(passes: [Pass], points: Int, clump_seconds: Int) -> (List<List<Size>>, List<Size>) {
+  claim every run in result.0 { is_together(run, passes, points, clump_seconds) }
+  claim runs_are_apart(result.1, passes, points, clump_seconds)
+
   var by_point = List.filled_by(passes.size, index => Size(index))
   by_point.sort_by(index => (passes[index].step % points, passes[index].at))
+  prove every index in by_point { index < passes.size }
+  prove every index in 0..passes.size { by_point.has(index) }
+  prove every j in 0..by_point.size {
+    every i in 0..j { by_point[i] != by_point[j] }
+  }
+
+  prove every j in 0..by_point.size {
+    every i in 0..j {
+      sorts_before(passes[by_point[i]], passes[by_point[j]], points)
+    }
+  }
 
   var runs = List<List<Size>>(), run_of = List.filled(passes.size, Size(0))
-  for index in by_point {
+  for done, index in by_point {
+    invariant run_of.size == passes.size
+    invariant (done == 0) == (runs.size == 0)
+    invariant if done > 0 {
+      runs[runs.size - 1].last() == by_point[done - 1]
+        and run_of[by_point[done - 1]] == runs.size - 1
+    }
+
+    invariant every run in runs { is_together(run, passes, points, clump_seconds) }
+    invariant every j in 0..done {
+      every i in 0..j {
+        run_of[by_point[i]] == run_of[by_point[j]]
+          or not is_behind(passes[by_point[i]], passes[by_point[j]], points, clump_seconds)
+      }
+    }
+
     pass = passes[index]
     is_close_behind = runs.last()?.last() is some(ahead)
       and passes[ahead].step % points == pass.step % points
       and pass.at - passes[ahead].at <= clump_seconds
+
+    prove is_close_behind
+      == (done > 0 and is_behind(passes[by_point[done - 1]], pass, points, clump_seconds))
+    prove every i in 0..done {
+      if is_behind(passes[by_point[i]], pass, points, clump_seconds) {
+        is_close_behind and run_of[by_point[i]] == runs.size - 1
+      }
+    }
 
     if not is_close_behind { runs.push([]) }
     runs[runs.size - 1].push(index)
     run_of[index] = runs.size - 1
   }
 
-  Traffic { stops, clump_seconds, passes, runs, run_of }
+  (runs, run_of)
+}
+
+fn all_passes(stops: [Id], buses: [BusDay]) -> List<Pass> {
+  proved require are_bus_days(buses, stops)
+  claim every pass in result { is_reported(pass, stops, buses) }
+  claim go_forward(result)
+
+  var passes = List<Pass>()
+  for done, day in buses {
+    invariant every pass in passes { is_reported(pass, stops, buses) }
+    invariant every pass in passes {
+      any i in 0..done { buses[i].bus == pass.bus }
+    }
+
+    invariant go_forward(passes)
+
+    proof visits_go_forward(day, stops)
+    own = passes_of(day, stops.size)
+    prove every pass in own { is_reported(pass, stops, buses) } by {
+      passes_are_reported(pass, day, stops, buses)
+    }
+
+    passes.append(own)
+  }
+
+  passes
 }
 
 fn passes_of(day: BusDay, stop_count: Int) -> List<Pass> {
+  proved require are_in_order(day.visits, stop_count)
+  claim every pass in result { pass.bus == day.bus }
+  claim every pass in result {
+    any visit in day.visits { is_part_of(pass, visit, stop_count) }
+  }
+
+  claim go_forward(result)
+
   var passes = List<Pass>()
-  for visit in day.visits {
+  for done, visit in day.visits {
+    invariant every pass in passes { pass.bus == day.bus }
+    invariant every pass in passes {
+      any other in day.visits { is_part_of(pass, other, stop_count) }
+    }
+
+    invariant go_forward(passes)
+    invariant if done < day.visits.size and passes.last() is some(last) {
+      last.step < arrival_step(day.visits[done], stop_count)
+    }
+
     step = 2 * (visit.lap * stop_count + visit.position)
     if visit.arrived is some(at) { passes.push(Pass { bus: day.bus, step, at }) }
     if visit.departed is some(at) { passes.push(Pass { bus: day.bus, step: step + 1, at }) }
@@ -137,7 +253,15 @@ fn Traffic.gap(self, a: Size, b: Size) -> Int { (@passes[a].at - @passes[b].at).
 
 // Finds a run in which the follower was already with one of the buses ahead of it.
 fn Traffic.earlier_run(self, ahead: [Size], follower: Size) -> Size? {
-  for leader in reverse ahead {
+  claim if result is none
+      and ahead.last() is some(nearest)
+      and not @is_same_bus(nearest, follower) {
+    @were_apart(nearest, follower)
+  }
+
+  for rank, leader in reverse ahead {
+    invariant rank == ahead.size or @were_apart(ahead[ahead.size - 1], follower)
+
     if @is_same_bus(leader, follower) { break }
     if @last_run_together(leader, follower) is some(run) { return run }
   }
@@ -148,8 +272,12 @@ fn Traffic.earlier_run(self, ahead: [Size], follower: Size) -> Size? {
 // Buses near the limit drift in and out of it. So that each return isn't a new clump, they haven't
 // parted until they're over twice the limit apart, or a lap has gone by.
 fn Traffic.last_run_together(self, leader: Size, follower: Size) -> Size? {
+  claim if result is none { @were_apart(leader, follower) }
+
   var pair = (leader, follower)
   loop {
+    invariant pair == (leader, follower) or @were_apart(leader, follower)
+
     (a, b) = try @previous_shared_point(pair.0, pair.1)
     if @run_of[a] == @run_of[b] { return @run_of[a] }
     is_a_lap_ago = @passes[leader].step - @passes[a].step >= @steps_per_lap()
@@ -161,8 +289,18 @@ fn Traffic.last_run_together(self, leader: Size, follower: Size) -> Size? {
 // Given two buses' passes of one point, returns their passes of the nearest point before it that
 // both reported, up to a lap back.
 fn Traffic.previous_shared_point(self, first: Size, second: Size) -> (Size, Size)? {
+  claim if result is some((then_first, then_second)) {
+    @leads_to(then_first, first)
+      and @leads_to(then_second, second)
+      and @passes[first].step - @passes[then_first].step
+        == @passes[second].step - @passes[then_second].step
+      and @passes[first].step - @passes[then_first].step <= 2 * @stops.size
+  }
+
   var a = try @previous_pass(first), b = try @previous_pass(second)
   loop {
+    invariant @leads_to(a, first) and @leads_to(b, second)
+
     a_back = @passes[first].step - @passes[a].step
     b_back = @passes[second].step - @passes[b].step
     if max(a_back, b_back) > @steps_per_lap() { return none }
@@ -176,9 +314,15 @@ fn Traffic.previous_pass(self, index: Size) -> Size? {
 }
 
 fn Traffic.meeting(self, leader: Size, follower: Size) -> Meeting {
+  proved require leader < @passes.size, follower < @passes.size
+  proved require @passes[leader].bus != @passes[follower].bus
+  proved require is_behind(@passes[leader], @passes[follower], 2 * @stops.size, @clump_seconds)
+  proved require @were_apart(leader, follower)
+  claim result.is_fair(@stops, @clump_seconds, @buses)
+
   pass = @passes[follower]
   apart = @previous_shared_point(leader, follower)
-  Meeting {
+  meeting = Meeting {
     place: match apart {
       some((_, earlier)) => @place_between(@passes[earlier], pass)
       none => :first_seen(AtStop { stop: @stop_of(pass) })
@@ -189,6 +333,29 @@ fn Traffic.meeting(self, leader: Size, follower: Size) -> Meeting {
     gap_before: apart.map(((a, b)) => @gap(a, b)),
     gap_after: @gap(leader, follower),
   }
+
+  prove meeting.is_fair(@stops, @clump_seconds, @buses) by {
+    prove is_reported(pass, @stops, @buses) and is_reported(@passes[leader], @stops, @buses)
+    same_point_same_stop(@passes[leader], pass, @stops)
+    prove meeting.ends_with(@passes[leader], pass, @clump_seconds)
+    if apart is some((a, b)) {
+      prove is_reported(@passes[a], @stops, @buses) and is_reported(@passes[b], @stops, @buses)
+      same_point_earlier(
+        @passes[leader].step,
+        pass.step,
+        pass.step - @passes[b].step,
+        2 * @stops.size,
+      )
+      same_point_same_stop(@passes[a], @passes[b], @stops)
+      prove (@passes[a].at - @passes[b].at).abs() > @clump_seconds
+      prove crosses(meeting.place, @passes[a], @passes[leader], @stops, @buses)
+      prove crosses(meeting.place, @passes[b], pass, @stops, @buses)
+    }
+
+    prove meeting.explains(@passes[leader], pass, @stops, @clump_seconds, @buses)
+  }
+
+  meeting
 }
 
 fn Traffic.place_between(self, apart: Pass, together: Pass) -> Place {
