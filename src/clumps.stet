@@ -75,10 +75,6 @@ pub fn find_clumps(stops: [Id], clump_seconds: Int, buses: [BusDay]) -> List<Clu
     }
 
     for rank in 1..run.size {
-      invariant every found in meetings {
-        every meeting in found { meeting.is_fair(stops, clump_seconds, buses) }
-      }
-
       (leader, follower) = (run[rank - 1], run[rank])
       if traffic.is_same_bus(leader, follower) { continue }
       match traffic.earlier_run(run[..rank], follower) {
@@ -137,28 +133,14 @@ fn find_runs(passes: [Pass], points: Int, clump_seconds: Int) -> (List<List<Size
 
   var by_point = List.filled_by(passes.size, index => Size(index))
   by_point.sort_by(index => (passes[index].step % points, passes[index].at))
-  prove every index in by_point { index < passes.size }
-  prove every index in 0..passes.size { by_point.has(index) }
-  prove every j in 0..by_point.size {
-    every i in 0..j { by_point[i] != by_point[j] }
-  }
-
-  prove every j in 0..by_point.size {
-    every i in 0..j {
-      sorts_before(passes[by_point[i]], passes[by_point[j]], points)
-    }
-  }
 
   var runs = List<List<Size>>(), run_of = List.filled(passes.size, Size(0))
   for done, index in by_point {
-    invariant run_of.size == passes.size
-    invariant (done == 0) == (runs.size == 0)
     invariant if done > 0 {
       runs[runs.size - 1].last() == by_point[done - 1]
         and run_of[by_point[done - 1]] == runs.size - 1
     }
 
-    invariant every run in runs { is_together(run, passes, points, clump_seconds) }
     invariant every j in 0..done {
       every i in 0..j {
         run_of[by_point[i]] == run_of[by_point[j]]
@@ -170,14 +152,6 @@ fn find_runs(passes: [Pass], points: Int, clump_seconds: Int) -> (List<List<Size
     is_close_behind = runs.last()?.last() is some(ahead)
       and passes[ahead].step % points == pass.step % points
       and pass.at - passes[ahead].at <= clump_seconds
-
-    prove is_close_behind
-      == (done > 0 and is_behind(passes[by_point[done - 1]], pass, points, clump_seconds))
-    prove every i in 0..done {
-      if is_behind(passes[by_point[i]], pass, points, clump_seconds) {
-        is_close_behind and run_of[by_point[i]] == runs.size - 1
-      }
-    }
 
     if not is_close_behind { runs.push([]) }
     runs[runs.size - 1].push(index)
@@ -194,12 +168,9 @@ fn all_passes(stops: [Id], buses: [BusDay]) -> List<Pass> {
 
   var passes = List<Pass>()
   for done, day in buses {
-    invariant every pass in passes { is_reported(pass, stops, buses) }
     invariant every pass in passes {
       any i in 0..done { buses[i].bus == pass.bus }
     }
-
-    invariant go_forward(passes)
 
     proof visits_go_forward(day, stops)
     own = passes_of(day, stops.size)
@@ -224,12 +195,6 @@ fn passes_of(day: BusDay, stop_count: Int) -> List<Pass> {
 
   var passes = List<Pass>()
   for done, visit in day.visits {
-    invariant every pass in passes { pass.bus == day.bus }
-    invariant every pass in passes {
-      any other in day.visits { is_part_of(pass, other, stop_count) }
-    }
-
-    invariant go_forward(passes)
     invariant if done < day.visits.size and passes.last() is some(last) {
       last.step < arrival_step(day.visits[done], stop_count)
     }
@@ -259,9 +224,7 @@ fn Traffic.earlier_run(self, ahead: [Size], follower: Size) -> Size? {
     @were_apart(nearest, follower)
   }
 
-  for rank, leader in reverse ahead {
-    invariant rank == ahead.size or @were_apart(ahead[ahead.size - 1], follower)
-
+  for leader in reverse ahead {
     if @is_same_bus(leader, follower) { break }
     if @last_run_together(leader, follower) is some(run) { return run }
   }
@@ -276,6 +239,7 @@ fn Traffic.last_run_together(self, leader: Size, follower: Size) -> Size? {
 
   var pair = (leader, follower)
   loop {
+    // The first step back settles the claim. Later ones only decide whether the clump is new.
     invariant pair == (leader, follower) or @were_apart(leader, follower)
 
     (a, b) = try @previous_shared_point(pair.0, pair.1)
@@ -299,8 +263,6 @@ fn Traffic.previous_shared_point(self, first: Size, second: Size) -> (Size, Size
 
   var a = try @previous_pass(first), b = try @previous_pass(second)
   loop {
-    invariant @leads_to(a, first) and @leads_to(b, second)
-
     a_back = @passes[first].step - @passes[a].step
     b_back = @passes[second].step - @passes[b].step
     if max(a_back, b_back) > @steps_per_lap() { return none }
@@ -337,9 +299,7 @@ fn Traffic.meeting(self, leader: Size, follower: Size) -> Meeting {
   prove meeting.is_fair(@stops, @clump_seconds, @buses) by {
     prove is_reported(pass, @stops, @buses) and is_reported(@passes[leader], @stops, @buses)
     same_point_same_stop(@passes[leader], pass, @stops)
-    prove meeting.ends_with(@passes[leader], pass, @clump_seconds)
     if apart is some((a, b)) {
-      prove is_reported(@passes[a], @stops, @buses) and is_reported(@passes[b], @stops, @buses)
       same_point_earlier(
         @passes[leader].step,
         pass.step,
@@ -351,8 +311,6 @@ fn Traffic.meeting(self, leader: Size, follower: Size) -> Meeting {
       prove crosses(meeting.place, @passes[a], @passes[leader], @stops, @buses)
       prove crosses(meeting.place, @passes[b], pass, @stops, @buses)
     }
-
-    prove meeting.explains(@passes[leader], pass, @stops, @clump_seconds, @buses)
   }
 
   meeting

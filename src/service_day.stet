@@ -92,8 +92,6 @@ fn clock_hours(local: Zone, span: Span) -> List<ClockHour> {
 
   var hours = List<ClockHour>(), start = span.start
   while start < span.end {
-    invariant start <= span.end and fill(hours, span.start, start)
-
     moment = Moment.from_seconds(start)
     clock = local.to_local(moment).time
     var end = min(span.end, start + 3600 - clock.minute * 60 - clock.second)

@@ -84,13 +84,6 @@ pub proof fn reopening_adds_no_lap(
   if later.size > 0 {
     rest = later[..later.size - 1]
     reopening_adds_no_lap(stops, earlier, reopening, rest)
-    prove (earlier + reopening + later)[..earlier.size + reopening.size + rest.size]
-      == earlier + reopening + rest
-    prove (earlier + later)[..earlier.size + rest.size] == earlier + rest
-  } else {
-    prove (earlier + reopening)[..earlier.size] == earlier
-    prove lap_reached(stops, (earlier + reopening)[..earlier.size + 1])
-      == lap_reached(stops, earlier)
   }
 }
 

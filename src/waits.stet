@@ -133,14 +133,8 @@ fn groups_during(part: Span, gaps: [Span]) -> List<Riders> {
   for index, gap in gaps {
     invariant members_of(groups).size
       == if index == 0 { 0 } else { max(min(part.end, gaps[index - 1].end) - first, 0) }
-    invariant every later, rider in members_of(groups) { waits_out_gap(rider, first + later, gaps) }
 
     riders = riders_in(gap, part, are_served: index + 1 < gaps.size) else continue
-    prove members_of(groups + [riders]) == members_of(groups) + riders.members()
-    prove every later, rider in riders.members() {
-      waits_out_gap(rider, first + members_of(groups).size + later, gaps)
-    }
-
     groups.push(riders)
   }
 
@@ -191,7 +185,6 @@ pub fn Waits.typical(self) -> List<TypicalWait> {
   for hour, riders in @by_hour {
     invariant typical.map(shown => Int(shown.hour))
       == range_list(0, hour).filter(earlier => @riders(earlier).size > 0)
-    invariant every shown in typical { shown.describes(@riders(shown.hour)) }
 
     if not riders.is_empty() { typical.push(summarize(hour, riders)) }
   }

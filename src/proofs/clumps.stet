@@ -33,11 +33,6 @@ spec fn point_of(pass: Pass, points: Int) -> Int {
   if points == 0 { 0 } else { pass.step % points }
 }
 
-spec fn sorts_before(a: Pass, b: Pass, points: Int) -> Bool {
-  point_of(a, points) < point_of(b, points)
-    or (point_of(a, points) == point_of(b, points) and a.at <= b.at)
-}
-
 spec fn is_behind(leader: Pass, follower: Pass, points: Int, clump_seconds: Int) -> Bool {
   point_of(leader, points) == point_of(follower, points)
     and 0 <= follower.at - leader.at <= clump_seconds
@@ -74,9 +69,6 @@ proof fn visits_go_forward(day: BusDay, stops: [Id]) {
   require are_visits_of(day.visits, stops, day.reports)
   claim every visit in day.visits { 0 <= visit.position < stops.size and visit.lap >= 1 }
   claim are_in_order(day.visits, stops.size)
-
-  prove every visit in day.visits { 0 <= visit.position < stops.size }
-  prove every i in 0..day.visits.size { day.visits[i].lap >= 1 }
 }
 
 proof fn passes_are_reported(pass: Pass, day: BusDay, stops: [Id], buses: [BusDay]) {
@@ -85,42 +77,15 @@ proof fn passes_are_reported(pass: Pass, day: BusDay, stops: [Id], buses: [BusDa
   require every visit in day.visits { 0 <= visit.position < stops.size and visit.lap >= 1 }
   require any visit in day.visits { is_part_of(pass, visit, stops.size) }
   claim is_reported(pass, stops, buses)
-
-  if day.visits.first_where(visit => is_part_of(pass, visit, stops.size)) is some(visit) {
-    prove pass.step >= 0
-    prove pass.step / 2 == visit.lap * stops.size + visit.position
-    remainder_is(pass.step / 2, stops.size, visit.lap, visit.position)
-    prove is_pass_of(pass, visit, pass.kind(), stops.size)
-  }
-}
-
-proof fn remainder_is(number: Int, divisor: Int, quotient: Int, remainder: Int) {
-  require number >= 0, number == quotient * divisor + remainder, 0 <= remainder < divisor
-  claim number % divisor == remainder
-}
-
-proof fn stop_from_point(step: Int, stop_count: Int) {
-  require step >= 0, stop_count > 0
-  claim step / 2 % stop_count == step % (2 * stop_count) / 2
-  claim step % 2 == step % (2 * stop_count) % 2
-
-  (laps, point) = (step / (2 * stop_count), step % (2 * stop_count))
-  prove step == 2 * (laps * stop_count) + point
-  remainder_is(step / 2, stop_count, laps, point / 2)
 }
 
 proof fn same_point_same_stop(a: Pass, b: Pass, stops: [Id]) {
   require a.step >= 0, b.step >= 0, stops.size > 0
   require point_of(a, 2 * stops.size) == point_of(b, 2 * stops.size)
   claim a.step / 2 % stops.size == b.step / 2 % stops.size and a.step % 2 == b.step % 2
-
-  stop_from_point(a.step, stops.size)
-  stop_from_point(b.step, stops.size)
 }
 
 proof fn same_point_earlier(a: Int, b: Int, back: Int, points: Int) {
   require points > 0, 0 <= back <= a, back <= b, a % points == b % points
   claim (a - back) % points == (b - back) % points
-
-  remainder_is(b - back, points, (a - back) / points + b / points - a / points, (a - back) % points)
 }

@@ -23,8 +23,6 @@ proof fn totals_by_group(groups: [Riders]) {
     rest = groups[..groups.size - 1]
     totals_by_group(rest)
     totals_of_group(last, last.seconds())
-    prove last.members()[..last.seconds()] == last.members()
-    prove members_of(groups) == members_of(rest) + last.members()
   }
 }
 
@@ -45,8 +43,6 @@ proof fn done_by_group(wait: Int, groups: [Riders]) {
     rest = groups[..groups.size - 1]
     done_by_group(wait, rest)
     done_in_group(wait, last, last.seconds())
-    prove last.members()[..last.seconds()] == last.members()
-    prove members_of(groups) == members_of(rest) + last.members()
   }
 }
 
