@@ -7,7 +7,7 @@ import ../access { Bus, posting_bus }
 import ../event { Event, Kind }
 import ../history
 import ../route { Id, Route }
-import ../state { database }
+import ../state { State, database }
 
 pub fn add_routes(edit router: http.Router<Text>) {
   router.write("POST /routes/:route_id/events", post)
@@ -26,26 +26,43 @@ fn post(bus: Bus, request: Request, route_id: Id, batch: Batch) -> Response {
   database.write(request, bus.caller, (state, tx) => {
     bus_id = posting_bus(tx)
     check_events(error.found(state.routes.get(route_id)), batch.events, tx.now)
-
-    var added = 0
-    for posted in batch.events {
-      event = Event {
-        bus: bus_id,
-        stop: posted.stop,
-        kind: posted.kind,
-        at: posted.at.seconds(),
-        full: posted.full,
-      }
-
-      is_new = history.record(edit state, route_id, event) catch over {
-        fail error.conflict("There are too many events for that date.", code: "{over}")
-      }
-
-      if is_new { added += 1 }
-    }
-
+    added = save_events(edit state, route_id, bus_id, batch.events)
     http.json_of(200, Receipt { added, repeated: batch.events.size - added })
   })
+}
+
+// Returns how many were new.
+fn save_events(edit state: State, route_id: Str, bus: Str, events: [Posted]) -> Int {
+  // Every event of a batch that's accepted is stored, and is full if it was posted as full.
+  claim if succeeds {
+    every posted in events { is_stored(state, route_id, bus, posted) }
+  }
+
+  var added = 0
+  for done, posted in events {
+    invariant every earlier in events[..done] { is_stored(state, route_id, bus, earlier) }
+
+    event = Event {
+      bus,
+      stop: posted.stop,
+      kind: posted.kind,
+      at: posted.at.seconds(),
+      full: posted.full,
+    }
+
+    is_new = history.record(edit state, route_id, event) catch over {
+      fail error.conflict("There are too many events for that date.", code: "{over}")
+    }
+
+    if is_new { added += 1 }
+  }
+
+  added
+}
+
+spec fn is_stored(state: State, route_id: Str, bus: Str, posted: Posted) -> Bool {
+  state.events.row((route_id, posted.stop, posted.at.seconds(), bus, posted.kind.name)) is some(row)
+    and (row.full or not posted.full)
 }
 
 fn check_events(route: Route, events: [Posted], now: Moment) {
