@@ -200,6 +200,20 @@ fn Visit.includes(self, position: Int, at: Int) -> Bool {
 pub data Lap { number: Int, visits: List<Visit>, seconds: Int? }
 
 pub fn BusDay.laps(self) -> List<Lap> {
+  // The laps are the visits, cut where their lap changes. Only a last pull-in is left out.
+  spec by_lap = @visits.chunks_by(visit => visit.lap)
+  claim result.size <= by_lap.size
+  claim every index, lap in result {
+    lap.visits == by_lap[index] and lap.visits.first()?.lap == lap.number
+  }
+
+  claim every index in result.size..by_lap.size {
+    index + 1 == by_lap.size
+      and by_lap[index] is [only]
+      and only.position == 0
+      and only.departed is none
+  }
+
   runs = @visits.chunks_by(visit => visit.lap)
   var laps = List<Lap>()
   for index, visits in runs {
