@@ -1,7 +1,8 @@
 // These find the server's endpoints by themselves, so they cover any that are added later.
 import server/access_test { Customer }
 import server/request_search
-import server/scenarios
+import server/scenarios { anonymous }
+import server/two_worlds
 import ./api/campus { departure, dispatcher, new_bus, post_events, with_blue_loop }
 
 with scenarios
@@ -37,4 +38,33 @@ test "no endpoint shows one bus to another, or lets it act as a dispatcher" {
 
 test "no sequence of requests breaks a rule or causes a panic" (seed: request_search.Seed) {
   request_search.run(with_blue_loop, seed, set_up_bus)
+}
+
+test "only a dispatcher can tell which bus made a trip" {
+  trip = [departure("union", "08:05:00"), departure("gym", "08:10:00", full: each(false, true))]
+  two_worlds.run(with_blue_loop, worlds => {
+    (b1, b2, other) = (new_bus("b1"), new_bus("b2"), new_bus("b3"))
+    expect post_events(other, [departure("gym", "08:11:00")]).status() == 200
+    _ = worlds.secretly_either(
+      owner: dispatcher(),
+      outsiders: [other, anonymous()],
+      () => post_events(b1, trip),
+      () => post_events(b2, trip),
+    )
+
+    expect post_events(other, trip).int_at("added") == 2
+    worlds.also_get([
+      "/routes/blue/laps", "/routes/blue/stops/gym/waits", "/routes/blue/stops/gym/gaps",
+    ])
+  })
+}
+
+test "only a dispatcher can tell that a bus has a key" {
+  two_worlds.run(with_blue_loop, worlds => {
+    _ = worlds.secretly(
+      owner: dispatcher(),
+      outsiders: [new_bus("b2"), anonymous()],
+      () => dispatcher().post("/buses/b1/key", ""),
+    )
+  })
 }
