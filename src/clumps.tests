@@ -109,6 +109,17 @@ test "wherever one delay is planted in three laps, that's where the clump is tra
     == [if before == after { at_stop(after) } else { on_stretch(before, after) }]
 }
 
+test "buses that stay near each other have parted once they go a lap without being together" {
+  (rejoins, clumps) = each((8, 1), (9, 2))
+  legs =
+    List.filled_by(12, point => if point == 1 { 170 } else if point == rejoins { 30 } else { 100 })
+  diaries = [
+    drive(0, List.filled(12, (100, true))),
+    drive(30, legs.map(seconds => (seconds, true))),
+  ]
+  expect clumps_of(diaries).size == clumps
+}
+
 // An event that counts for clumps. `point` counts the points that its bus has gone by.
 data Seen { event: Event, point: Int }
 
@@ -187,6 +198,12 @@ fn close_pairs(seen: [Seen]) -> List<(Seen, Seen)> {
 }
 
 fn expect_fair(clumps: [Clump], seen: [Seen]) {
+  expect clumps.map(clump => clump.origin.at).is_sorted()
+  for clump in clumps {
+    expect clump.joins.all(join => join.at >= clump.origin.at)
+    expect clump.sightings.map(sighting => sighting.at).is_sorted()
+  }
+
   pairs = close_pairs(seen)
   for meeting in clumps.flat_map(clump => clump.joins + [clump.origin]) {
     if meeting.gap_before is some(gap) { expect gap > 60 }
