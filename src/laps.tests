@@ -16,6 +16,10 @@ test "a lap runs from the first stop around to it again" {
   ) == [("abcd", 400), ("abcd", 450)]
 }
 
+test "a bus that has only arrived at the first stop is on its first lap" {
+  expect laps_of("a:0-") == [("a", none)]
+}
+
 test "a bus that starts midway or misses reports still has its laps told apart" {
   expect laps_of("c:0-10 d:100- a:200-210 c:-400 b:700-710 b:1100-1110")
     == [("cd", none), ("ac", none), ("b", none), ("b", none)]
@@ -44,6 +48,7 @@ test "arriving again doesn't stand in for a first arrival or a last departure th
 
 test "events in the same second are put in the order of the road" {
   expect laps_of("a:-0 c:60-60 d:120-120 a:120-120 b:120-180") == [("acd", 120), ("ab", none)]
+  expect day_of("a:0- b:60-60").visits[1].arrived == 60
 }
 
 test "a bus that arrives full may leave with room" {

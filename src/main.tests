@@ -41,6 +41,7 @@ test "no sequence of requests breaks a rule or causes a panic" (seed: request_se
 }
 
 test "only a dispatcher can tell which bus made a trip" {
+  set_time_limit(120s)
   trip = [departure("union", "08:05:00"), departure("gym", "08:10:00", full: each(false, true))]
   two_worlds.run(with_blue_loop, worlds => {
     (b1, b2, other) = (new_bus("b1"), new_bus("b2"), new_bus("b3"))

@@ -64,6 +64,12 @@ test "a night when the clocks change is as long as it really was" {
   expect minutes(day_of(route, "2027-11-06")) == "23h:30 0h:60 1h:60 1h:60 2h:30"
 }
 
+test "an opening or closing time that the clock shows twice means the first" {
+  route = route_with(plan("2027-01-01", [("sat", "23:30", "01:30"), ("sun", "01:45", "03:00")]))
+  expect minutes(day_of(route, "2027-11-06")) == "23h:30 0h:60 1h:30"
+  expect minutes(day_of(route, "2027-11-07")) == "1h:15 1h:60 2h:60"
+}
+
 test "a service that never closes counts every second of a year once" {
   changeover = each("00:00", "01:30", "02:50")
   route = route_with(
@@ -91,4 +97,10 @@ test "the current date doesn't change until a late night has ended" {
   (now, date) = each(("01:59", "2027-03-05"), ("02:00", "2027-03-06"))
   expect current_date(route, time.parse("2027-03-06T{now}:00-06:00") else panic("a time")).text()
     == date
+}
+
+test "the current date changes as soon as the next day opens" {
+  route = route_with(plan("2027-01-01", [("fri", "23:00", "02:00"), ("sat", "00:30", "03:00")]))
+  now = time.parse("2027-03-06T01:00:00-06:00") else panic("a time")
+  expect current_date(route, now).text() == "2027-03-06"
 }

@@ -1,4 +1,5 @@
 import tasks
+import time
 import server/scenarios { anonymous, power_loss, start }
 import ./campus { departure, dispatcher, new_bus, post_events, with_blue_loop }
 
@@ -40,6 +41,27 @@ test "one bad event is named, and none of its batch is saved" {
 
     expect post_events(bus, [good]).int_at("added") == 1
   })
+}
+
+const two_plans = `{"name":"Blue","time_zone":"America/Chicago","plans":[`
+  + `{"starts":"2027-01-01","stops":["union","gym"],"hours":[]},`
+  + `{"starts":"2027-02-01","stops":["union","library"],"hours":[]}]}`
+
+// Whether an event is taken at 09:00 UTC on 2027-03-01.
+fn is_accepted(stop: Str, at: Str) -> Bool {
+  event = Posted { stop, kind: :arrival, at: time.parse(at) else panic("a time"), full: false }
+  now = time.parse("2027-03-01T09:00:00Z") else panic("a time")
+  route = json.decode<Route>(two_plans)
+  check_events(route, [event], now) catch error.Error { status: 400, .. } { return false }
+  true
+}
+
+test is_accepted {
+  "gym", "2026-12-31T23:59:59-06:00"     => false
+  "gym", "2027-01-01T00:00:00-06:00"     => true
+  "library", "2027-01-01T00:00:00-06:00" => true
+  "gym", "2027-03-01T09:05:00Z"          => true
+  "gym", "2027-03-01T09:05:01Z"          => false
 }
 
 test "when the same event is posted three times at once, one post adds it" {
