@@ -31,6 +31,7 @@ Events
 - Two events are the same if their route, stop, bus, kind and second are. If either says that the bus was full, it was.
 - An event is refused if it's over five minutes in the future, before the route's first plan, or at a stop that no plan has.
 - An event outside the service day, or at a stop that isn't in that day's plan, is kept, but no report uses it unless the plan is corrected. So a lap is cut off at closing.
+- An event in the second that one day closes and the next opens is in the gaps, laps and clumps of both.
 - Events are kept for good, even once their bus's key is revoked. A route can't be deleted.
 
 Laps and clumps
