@@ -86,6 +86,17 @@ test "two clumps that merge keep the older origin, and list where they grew" {
   expect clump.joins.map(join => copy join.place) == [on_stretch("a", "b"), at_stop("c")]
 }
 
+test "clumps that share a bus merge in whatever order their buses leave" {
+  (second, third) = each((710, 720), (720, 710))
+  expect origins(["a:0-300 b:-700", "a:300-310 b:610-{second}", "a:-500 b:620-{third}"])
+    == [at_stop("a")]
+}
+
+test "buses that were last together over a lap ago have parted, however few reports they made" {
+  expect origins(["a:0-300 d:-1000 c:1500-", "a:300-310 d:-1100 c:1510-"])
+    == [at_stop("a"), :between(Stretch { from: "d", to: "c" })]
+}
+
 // Drives a bus from point to point, and writes down the points that it reports.
 fn drive(start: Int, legs: [(Int, Bool)]) -> Text {
   var diary = "", clock = start
