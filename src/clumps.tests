@@ -1,3 +1,4 @@
+import random
 import ./diary { events_of, loop_stops }
 import ./driving { Leg }
 import ./event { Event }
@@ -233,6 +234,77 @@ fn expect_fair(clumps: [Clump], seen: [Seen]) {
   }
 }
 
+// Each time that two or more buses go by a point, each within a minute of the one before.
+fn convoys(seen: [Seen]) -> List<List<Seen>> {
+  var found = List<List<Seen>>()
+  for next in seen.sorted_by(one => (one.point % 8, one.event.at)) {
+    follows = found.last()?.last() is some(last)
+      and last.point % 8 == next.point % 8
+      and next.event.at - last.event.at <= 60
+
+    if follows { found[found.size - 1].push(next) } else { found.push([next]) }
+  }
+
+  found.filter(convoy => convoy.any(one => one.event.bus != convoy[0].event.bus))
+}
+
+// The convoys in which this bus was last with each of those ahead of it, unless they've parted.
+fn came_from(seen: [Seen], all: [List<Seen>], ahead: [Seen], follower: Seen) -> List<Int> {
+  own_last = ahead.find_last_where(one => one.event.bus == follower.event.bus) else -1
+  ahead[own_last + 1..].filter_map(leader => last_convoy(seen, all, leader, follower))
+}
+
+fn last_convoy(seen: [Seen], all: [List<Seen>], leader: Seen, follower: Seen) -> Int? {
+  for back in 1..=8 {
+    first = earlier(seen, leader, back) else continue
+    second = earlier(seen, follower, back) else continue
+    for index, convoy in all {
+      if convoy.count(one => one.event == first or one.event == second) == 2 { return index }
+    }
+
+    if (first.at - second.at).abs() > 120 { break }
+  }
+
+  none
+}
+
+// Two sightings are in one clump exactly if some buses went from one to the other without parting.
+fn expect_grouped(clumps: [Clump], seen: [Seen]) {
+  all = convoys(seen)
+  var group_of = List.filled_by(all.size, index => Int(index))
+  for index, convoy in all {
+    for rank, follower in convoy {
+      for source in came_from(seen, all, convoy[..rank], follower) {
+        (merged, into) = (group_of[index], group_of[source])
+        group_of = group_of.map(group => if group == merged { into } else { group })
+      }
+    }
+  }
+
+  clump_of = all.map(convoy => clumps.find_where(clump => clump.sightings.has(sighting_of(convoy))))
+  expect clumps.sum(clump => clump.sightings.size) == all.size
+  for a in 0..all.size {
+    expect clump_of[a] is not none
+    for b in 0..a {
+      expect (clump_of[a] == clump_of[b]) == (group_of[a] == group_of[b])
+    }
+  }
+}
+
+fn sighting_of(convoy: [Seen]) -> Sighting {
+  (first, buses) = (convoy[0].event, convoy.map(one => copy one.event.bus))
+  Sighting { stop: first.stop, kind: first.kind, at: Moment.from_seconds(first.at), buses }
+}
+
+fn expect_by_the_rules(clumps: [Clump], seen: [Seen]) {
+  expect_fair(clumps, seen)
+  expect_grouped(clumps, seen)
+}
+
+fn seen_in(diaries: [Text]) -> List<Seen> {
+  all_events(diaries).chunks_by(event => event.bus).flat_map(own => without_reopenings(own))
+}
+
 test "a bus that reopens its doors isn't arriving with the next one" {
   expect origins(["a:0-100 a:150-160", "a:170-400"]) == []
 }
@@ -248,11 +320,18 @@ test "in any traffic, buses that are together are in a clump, and each place is 
   diaries = [a, b, c, d].map(
     legs => drive(0, legs.map(((seconds, is_lost)) => (1 + Int(seconds), not is_lost)))
   )
-  events = all_events(diaries)
-  expect_fair(
-    clumps_of(diaries),
-    events.chunks_by(event => event.bus).flat_map(own => without_reopenings(own)),
-  )
+  expect_by_the_rules(clumps_of(diaries), seen_in(diaries))
+}
+
+test "buses that keep meeting, overtaking and parting make just the clumps that the rules give" (
+  seed: u64,
+) {
+  var rng = random.new(seed)
+  diaries = List.filled_by(4, _ => {
+    drive(0, List.filled_by(24, _ => (1 + rng.below(90), rng.below(3) > 0)))
+  })
+
+  expect_by_the_rules(clumps_of(diaries), seen_in(diaries))
 }
 
 test "buses that reopen their doors are blamed by the visits that they really made" (
@@ -272,7 +351,7 @@ test "buses that reopen their doors are blamed by the visits that they really ma
     }
   }
 
-  expect_fair(find_clumps(loop_stops, 60, bus_days(loop_stops, events)), seen)
+  expect_by_the_rules(find_clumps(loop_stops, 60, bus_days(loop_stops, events)), seen)
 }
 
 type Few = Int where 0 <= it <= 3
