@@ -77,10 +77,9 @@ pub fn find_clumps(stops: [Id], clump_seconds: Int, buses: [BusDay]) -> List<Clu
     for rank in 1..run.size {
       (leader, follower) = (run[rank - 1], run[rank])
       if traffic.is_same_bus(leader, follower) { continue }
-      match traffic.earlier_run(run[..rank], follower) {
-        some(earlier) => _ = linked.union(index, earlier)
-        none => meetings[index].push(traffic.meeting(leader, follower))
-      }
+      earlier_runs = traffic.earlier_runs(run[..rank], follower)
+      for earlier in earlier_runs { _ = linked.union(index, earlier) }
+      if earlier_runs.is_empty() { meetings[index].push(traffic.meeting(leader, follower)) }
     }
   }
 
@@ -216,20 +215,25 @@ fn Traffic.stop_of(self, pass: Pass) -> Text { @stops[pass.step / 2 % @stops.siz
 fn Traffic.is_same_bus(self, a: Size, b: Size) -> Bool { @passes[a].bus == @passes[b].bus }
 fn Traffic.gap(self, a: Size, b: Size) -> Int { (@passes[a].at - @passes[b].at).abs() }
 
-// Finds a run in which the follower was already with one of the buses ahead of it.
-fn Traffic.earlier_run(self, ahead: [Size], follower: Size) -> Size? {
-  claim if result is none
+// The runs in which the follower was last with each of the buses ahead of it.
+fn Traffic.earlier_runs(self, ahead: [Size], follower: Size) -> List<Size> {
+  claim if result.is_empty()
       and ahead.last() is some(nearest)
       and not @is_same_bus(nearest, follower) {
     @were_apart(nearest, follower)
   }
 
-  for leader in reverse ahead {
+  var runs = List<Size>()
+  for rank, leader in reverse ahead {
+    invariant if runs.is_empty() and rank < ahead.size {
+      @were_apart(ahead[ahead.size - 1], follower)
+    }
+
     if @is_same_bus(leader, follower) { break }
-    if @last_run_together(leader, follower) is some(run) { return run }
+    if @last_run_together(leader, follower) is some(run) { runs.push(run) }
   }
 
-  none
+  runs
 }
 
 // Buses near the limit drift in and out of it. So that each return isn't a new clump, they haven't
@@ -243,9 +247,9 @@ fn Traffic.last_run_together(self, leader: Size, follower: Size) -> Size? {
     invariant pair == (leader, follower) or @were_apart(leader, follower)
 
     (a, b) = try @previous_shared_point(pair.0, pair.1)
+    if @passes[leader].step - @passes[a].step > @steps_per_lap() { return none }
     if @run_of[a] == @run_of[b] { return @run_of[a] }
-    is_a_lap_ago = @passes[leader].step - @passes[a].step >= @steps_per_lap()
-    if is_a_lap_ago or @gap(a, b) > 2 * @clump_seconds { return none }
+    if @gap(a, b) > 2 * @clump_seconds { return none }
     pair = (a, b)
   }
 }
