@@ -98,6 +98,12 @@ test "buses that were last together over a lap ago have parted, however few repo
     == [at_stop("a"), :between(Stretch { from: "d", to: "c" })]
 }
 
+test "a bus that leaves a stop twice doesn't join the clump that it's already in" {
+  [clump] = clumps_of(["a:0-300 b:600-610 b:-680 c:900-", "a:300-310 b:610-640 c:910-"])
+    else panic("one clump")
+  expect clump.origin.place == at_stop("a") and clump.joins == []
+}
+
 // Drives a bus from point to point, and writes down the points that it reports.
 fn drive(start: Int, legs: [(Int, Bool)]) -> Text {
   var diary = "", clock = start
