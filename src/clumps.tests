@@ -297,6 +297,24 @@ fn expect_grouped(clumps: [Clump], seen: [Seen]) {
   }
 }
 
+// There's one meeting for each bus that's new to all of those ahead of it, and no other.
+fn expect_newcomers_meet(clumps: [Clump], seen: [Seen]) {
+  all = convoys(seen)
+  var newcomers = List<(Int, Text)>()
+  for convoy in all {
+    for rank in 1..convoy.size {
+      (ahead, follower) = (convoy[..rank], convoy[rank])
+      is_new = ahead.all(one => one.event.bus != follower.event.bus)
+        and came_from(seen, all, ahead, follower).is_empty()
+
+      if is_new { newcomers.push((follower.event.at, follower.event.bus)) }
+    }
+  }
+
+  meetings = clumps.flat_map(clump => clump.joins + [clump.origin])
+  expect meetings.map(met => (met.at.seconds(), copy met.follower)).sorted() == newcomers.sorted()
+}
+
 fn sighting_of(convoy: [Seen]) -> Sighting {
   (first, buses) = (convoy[0].event, convoy.map(one => copy one.event.bus))
   Sighting { stop: first.stop, kind: first.kind, at: Moment.from_seconds(first.at), buses }
@@ -305,6 +323,7 @@ fn sighting_of(convoy: [Seen]) -> Sighting {
 fn expect_by_the_rules(clumps: [Clump], seen: [Seen]) {
   expect_fair(clumps, seen)
   expect_grouped(clumps, seen)
+  expect_newcomers_meet(clumps, seen)
 }
 
 fn seen_in(diaries: [Text]) -> List<Seen> {
