@@ -79,7 +79,12 @@ pub fn find_clumps(stops: [Id], clump_seconds: Int, buses: [BusDay]) -> List<Clu
       if traffic.is_same_bus(leader, follower) { continue }
       earlier_runs = traffic.earlier_runs(run[..rank], follower)
       for earlier in earlier_runs { _ = linked.union(index, earlier) }
-      if earlier_runs.is_empty() { meetings[index].push(traffic.meeting(leader, follower)) }
+
+      // A bus that's in a run twice, as when it leaves a stop again, only joins it the first time.
+      is_new = earlier_runs.is_empty()
+        and run[..rank].find_last_where(pass => traffic.is_same_bus(pass, follower)) is none
+
+      if is_new { meetings[index].push(traffic.meeting(leader, follower)) }
     }
   }
 
