@@ -104,6 +104,15 @@ test "a bus that leaves a stop twice doesn't join the clump that it's already in
   expect clump.origin.place == at_stop("a") and clump.joins == []
 }
 
+test "a departure that a bus came back from doesn't put the blame on the road" {
+  expect origins(["a:-0 b:100-120 b:140- c:900-", "a:-300 b:400-610 c:910-"])
+    == [:between(Stretch { from: "b", to: "c" })]
+}
+
+test "a bus that's standing at a stop again hasn't left with another" {
+  expect origins(["b:0-120 b:140-", "b:100-150"]) == []
+}
+
 // Drives a bus from point to point, and writes down the points that it reports.
 fn drive(start: Int, legs: [(Int, Bool)]) -> Text {
   var diary = "", clock = start
