@@ -85,10 +85,13 @@ spec fn was_seen(pass: Pass, stop: Str, kind: Kind, stops: [Id], buses: [BusDay]
   }
 }
 
+// A bus that arrived again didn't enter the next stretch when it left before that.
 spec fn is_pass_of(pass: Pass, visit: Visit, kind: Kind, stop_count: Int) -> Bool {
   match kind {
     :arrival => visit.arrived == pass.at and pass.step == arrival_step(visit, stop_count)
-    :departure => visit.departed == pass.at and pass.step == arrival_step(visit, stop_count) + 1
+    :departure => visit.departed == pass.at
+      and not visit.is_standing
+      and pass.step == arrival_step(visit, stop_count) + 1
   }
 }
 
