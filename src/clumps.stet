@@ -205,7 +205,11 @@ fn passes_of(day: BusDay, stop_count: Int) -> List<Pass> {
 
     step = 2 * (visit.lap * stop_count + visit.position)
     if visit.arrived is some(at) { passes.push(Pass { bus: day.bus, step, at }) }
-    if visit.departed is some(at) { passes.push(Pass { bus: day.bus, step: step + 1, at }) }
+
+    // If it has arrived again since, its real departure is still to come, or was never posted.
+    if visit.departed is some(at) and not visit.is_standing {
+      passes.push(Pass { bus: day.bus, step: step + 1, at })
+    }
   }
 
   passes

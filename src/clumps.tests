@@ -150,7 +150,7 @@ test "buses that stay near each other have parted once they go a lap without bei
 // An event that counts for clumps. `point` counts the points that its bus has gone by.
 data Seen { event: Event, point: Int }
 
-// A visit counts as its first arrival and its last departure, however often the doors open. This
+// A visit counts as the arrival that begins it and the departure that ends it, if it has them. This
 // goes by NOTES.md, and not by `bus_days`. The events are one bus's, in order, with no ties.
 fn without_reopenings(events: [Event]) -> List<Seen> {
   var seen = List<Seen>(), point = -1
@@ -163,6 +163,11 @@ fn without_reopenings(events: [Event]) -> List<Seen> {
       point += 1
       while name_of(point) != (event.stop, event.kind) { point += 1 }
     } else if event.kind is :arrival {
+      if point % 2 == 1 {
+        _ = seen.pop()
+        point -= 1
+      }
+
       continue
     } else if point % 2 == 0 {
       point += 1
@@ -386,6 +391,23 @@ test "buses that reopen their doors are blamed by the visits that they really ma
   }
 
   expect_by_the_rules(find_clumps(loop_stops, 60, bus_days(loop_stops, events)), seen)
+}
+
+test "buses that linger at a stop, and lose any of their reports, are blamed fairly" (seed: u64) {
+  var rng = random.new(seed)
+  diaries = List.filled_by(3, _ => {
+    var diary = "", clock = 0, distance = 0
+    for _ in 0..16 {
+      clock += 1 + rng.below(70)
+      if rng.below(3) == 0 { distance += 1 }
+      stop = loop_stops[distance % 4]
+      diary.add(if rng.below(2) == 0 { " {stop}:{clock}-" } else { " {stop}:-{clock}" })
+    }
+
+    diary
+  })
+
+  expect_by_the_rules(clumps_of(diaries), seen_in(diaries))
 }
 
 type Few = Int where 0 <= it <= 3
