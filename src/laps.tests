@@ -51,6 +51,15 @@ test "events in the same second are put in the order of the road" {
   expect day_of("a:0- b:60-60").visits[1].arrived == 60
 }
 
+test "reopening in the very second of leaving adds no lap, even if the bus wasn't seen standing" {
+  before = each("", "b:0-10")
+  expect laps_of("{before} b:-30 b:30-200 c:300-") == [("bc", none)]
+}
+
+test "a stop that the bus left long ago is a lap ahead of it, even within one second" {
+  expect laps_of("a:-0 d:600-600 a:600-610 b:700-") == [("ad", 600), ("ab", none)]
+}
+
 test "a bus that arrives full may leave with room" {
   events =
     events_of("b1", "a:0-10 b:100-").map(event => Event { ..event, full: event.kind is :arrival })
