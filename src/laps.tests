@@ -105,3 +105,43 @@ test "a bus has just the visits and laps that it drove, however its doors reopen
     expect visit.arrived == stay.arrived and visit.departed == last.at and visit.full == last.full
   }
 }
+
+// The lengths of time at which the order of reports is hardest to tell.
+table Pause | seconds: Int {
+  instant   | 0
+  second    | 1
+  minute    | 60
+  longer    | 61
+}
+
+// With a `hold`, the bus arrives again in the second that it leaves, and stays that long.
+data Dash { hop: Hop, drive: Pause, reports_arriving: Bool, dwell: Pause, hold: Pause? }
+
+test "a bus has just the visits and laps that it drove, though its reports share seconds" (
+  dashes: List<Dash>,
+) {
+  var driven: List<(Int, Int, Int?)> = [(1, 0, 0)]
+  var diary = "a:-0", distance = 0, clock = 0, set_off = 0
+  for dash in dashes {
+    // No bus skips a stop, or reports three of them, within one second.
+    least = if dash.hop == 1 and set_off < clock { 0 } else { 1 }
+    set_off = clock
+    clock += max(dash.drive.seconds, least)
+    distance += dash.hop
+    stop = loop_stops[distance % 4]
+    if dash.reports_arriving { diary.add(" {stop}:{clock}-") }
+    clock += dash.dwell.seconds
+    diary.add(" {stop}:-{clock}")
+    if dash.hold is some(hold) {
+      diary.add(" {stop}:{clock}-{clock + hold.seconds}")
+      clock += hold.seconds
+    }
+
+    driven.push((1 + distance / 4, distance % 4, clock))
+  }
+
+  stored = Set.of(events_of("b1", diary)).keys().reversed()
+  expect bus_days(loop_stops, stored)[0].visits
+      .map(visit => (visit.lap, visit.position, visit.departed))
+    == driven
+}
