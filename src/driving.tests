@@ -35,7 +35,7 @@ fn reports(arrival: Event, leg: Leg) -> List<Event> {
   var clock = arrival.at + leg.dwell, has_stood = leg.dwell > 0
   var events: List<Event> = [arrival, leaving(arrival, clock, leg.full)]
   for reopening in leg.reopenings {
-    // Within one second, only a bus that was standing can be told to have left and arrived again.
+    // Other ties can hide when the bus arrived, so laps.tests has a test of its own for them.
     can_tie = has_stood and reopening.hold is some(hold) and hold > 0
     clock += if can_tie { reopening.after } else { max(reopening.after, 1) }
     if reopening.hold is some(hold) {

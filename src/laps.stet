@@ -99,18 +99,53 @@ fn in_road_order(positions: Map<Text, Int>, events: [Event]) -> List<Event> {
     invariant is_permutation(ordered, done)
     invariant ordered.size == done.size and every i in 0..done.size { ordered[i].at == done[i].at }
 
-    // The clock can't order these, so take them in the order that the bus would reach them. A bus
-    // arrives before it leaves, unless it's already standing at that stop.
-    here = if ordered.last() is some(last) { position_of(positions, last) } else { 0 }
-    is_standing = ordered.last()?.kind == Kind.arrival
-    ordered.append(same_second.sorted_by(event => {
-      stops_ahead = (position_of(positions, event) - here).floor_mod(positions.size)
-      first: Kind = if is_standing and stops_ahead == 0 { :departure } else { :arrival }
-      (stops_ahead, event.kind != first)
-    }))
+    next = seconds.get(index + 1) else []
+    ordered.append(order_second(positions, ordered.last(), same_second, next))
   }
 
   ordered
+}
+
+// The clock can't order these, so take them in the order that the bus would reach them. `next` are
+// the events of the next second that has any.
+fn order_second(
+  positions: Map<Text, Int>,
+  previous: read Event?,
+  events: [Event],
+  next: [Event],
+) -> List<Event> {
+  claim is_permutation(result, events) and result.size == events.size
+
+  if events.size <= 1 { return events }
+  at = events[0].at
+  nearest = if previous is some(last) {
+    has_driven_off = last.kind is :departure and at - last.at > reopening_seconds
+    position_of(positions, last) + if has_driven_off { 1 } else { 0 }
+  } else {
+    0
+  }
+
+  // A bus arrives before it leaves, unless it was already standing there, or stays on afterwards.
+  furthest =
+    events.max_by(event => stops_ahead(positions, nearest, event)) else panic("there are events")
+  stays_on = ends_hold(next, furthest)
+  events.sorted_by(event => {
+    was_standing = previous is some(last) and last.kind is :arrival and last.stop == event.stop
+    is_held = stays_on and event.stop == furthest.stop
+    first: Kind = if was_standing or is_held { :departure } else { :arrival }
+    (stops_ahead(positions, nearest, event), event.kind != first)
+  })
+}
+
+fn stops_ahead(positions: Map<Text, Int>, from: Int, event: Event) -> Int {
+  (position_of(positions, event) - from).floor_mod(positions.size)
+}
+
+// Whether the bus leaves the event's stop over a minute after it, without arriving there again.
+fn ends_hold(next: [Event], event: Event) -> Bool {
+  next.filter(later => later.stop == event.stop) is [only]
+    and only.kind is :departure
+    and only.at - event.at > reopening_seconds
 }
 
 fn visits_from(

@@ -60,6 +60,12 @@ test "a stop that the bus left long ago is a lap ahead of it, even within one se
   expect laps_of("a:-0 d:600-600 a:600-610 b:700-") == [("ad", 600), ("ab", none)]
 }
 
+test "a visit that hasn't ended takes its stop's reports first, within one second" {
+  expect laps_of("a:-0 d:-60 a:-60") == [("ad", none)]
+  expect laps_of("a:0- d:-600 a:-600") == [("ad", none)]
+  expect laps_of("a:-0 d:-61 a:-61") == [("ad", none), ("a", none)]
+}
+
 test "a bus that arrives full may leave with room" {
   events =
     events_of("b1", "a:0-10 b:100-").map(event => Event { ..event, full: event.kind is :arrival })
@@ -121,7 +127,7 @@ test "a bus has just the visits and laps that it drove, though its reports share
   dashes: List<Dash>,
 ) {
   var driven: List<(Int, Int, Int?)> = [(1, 0, 0)]
-  var diary = "a:-0", distance = 0, clock = 0, set_off = 0
+  var diary = "a:-0", distance = 0, clock = 0, set_off = 0, is_clear = true
   for dash in dashes {
     // No bus skips a stop, or reports three of them, within one second.
     least = if dash.hop == 1 and set_off < clock { 0 } else { 1 }
@@ -129,6 +135,10 @@ test "a bus has just the visits and laps that it drove, though its reports share
     clock += max(dash.drive.seconds, least)
     distance += dash.hop
     stop = loop_stops[distance % 4]
+
+    // If it's at its last stop but one in this same second, that visit may not have ended.
+    if clock == set_off and driven[driven.size - 2].1 == distance % 4 { is_clear = false }
+
     if dash.reports_arriving { diary.add(" {stop}:{clock}-") }
     clock += dash.dwell.seconds
     diary.add(" {stop}:-{clock}")
@@ -141,7 +151,7 @@ test "a bus has just the visits and laps that it drove, though its reports share
   }
 
   stored = Set.of(events_of("b1", diary)).keys().reversed()
-  expect bus_days(loop_stops, stored)[0].visits
-      .map(visit => (visit.lap, visit.position, visit.departed))
-    == driven
+  visits = bus_days(loop_stops, stored)[0].visits
+  expect visits.size <= driven.size and visits.all(visit => visit.lap <= 1 + distance / 4)
+  if is_clear { expect visits.map(visit => (visit.lap, visit.position, visit.departed)) == driven }
 }
