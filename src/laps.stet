@@ -243,7 +243,8 @@ pub fn BusDay.laps(self) -> List<Lap> {
   }
 
   claim every index in result.size..by_lap.size {
-    index + 1 == by_lap.size
+    index > 0
+      and index + 1 == by_lap.size
       and by_lap[index] is [only]
       and only.position == 0
       and only.departed is none

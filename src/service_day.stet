@@ -27,6 +27,15 @@ pub fn service_day(route: Route, date: ServiceDate, now: Moment) -> ServiceDay? 
     fill(day.clock_hours, day.span.start, day.span.end) and day.span.end <= now.seconds()
   }
 
+  // It runs from opening to closing, the next opening or the present, whichever is first.
+  spec hours = planned_span(route, route.local_zone(), date)
+  spec next_opens = planned_span(route, route.local_zone(), day_after(date))?.start
+  claim if result is some(day) {
+    hours is some(open)
+      and day.span.start == open.start
+      and day.span.end == min(min(open.end, next_opens else open.end), now.seconds())
+  }
+
   local = route.local_zone()
   planned = try planned_span(route, local, date)
   next = planned_span(route, local, day_after(date))
