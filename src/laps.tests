@@ -153,5 +153,7 @@ test "a bus has just the visits and laps that it drove, though its reports share
   stored = Set.of(events_of("b1", diary)).keys().reversed()
   visits = bus_days(loop_stops, stored)[0].visits
   expect visits.size <= driven.size and visits.all(visit => visit.lap <= 1 + distance / 4)
-  if is_clear { expect visits.map(visit => (visit.lap, visit.position, visit.departed)) == driven }
+  if is_clear {
+    expect visits.map(visit => (visit.lap, visit.position, visit.departed)) == driven
+  }
 }

@@ -8,13 +8,16 @@ import ./api/campus { departure, dispatcher, new_bus, post_events, with_blue_loo
 with scenarios
 
 const night_owl = `{"name":"Night Owl","time_zone":"America/Chicago","plans":[`
-  + `{"starts":"2027-01-01","stops":["union","dorms"],"hours":[`
+  + `{"starts":"2027-01-01","stops":["union","dorms"],"clump_seconds":90,"hours":[`
   + `{"days":["fri","sat"],"opens":"22:00","closes":"03:00"},`
   + `{"days":["sun"],"opens":"02:00","closes":"02:00"}]},`
   + `{"starts":"2027-06-01","stops":["union","gym"],"hours":[]}]}`
 
 fn set_up_bus(name: Str) -> Customer {
-  _ = dispatcher().put("/routes/owl", night_owl)
+  for days in [`"tue"`, `"wed"`, `"thu"`, `"sat"`, `"fri","sat"`] {
+    _ = dispatcher().put("/routes/owl", night_owl.replace(`"fri","sat"`, days))
+  }
+
   bus = new_bus(name)
   _ = post_events(bus, [departure("gym", "08:10:00")])
   for report in ["waits", "gaps"] { _ = bus.get("/routes/blue/stops/gym/{report}") }
