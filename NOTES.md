@@ -1,7 +1,10 @@
 # Notes
 
 ## Open questions
-None.
+1. **Should waits and clumps carry on into the next day on a route that never closes?** Today the changeover counts as closing. With buses at :15 and :45 around the clock, hour 23 shows 675 seconds, with 900 unserved, where riders really wait 900 and all are served. That strains rule 4. A clump that runs through the changeover is also counted again, as `first_seen`. The alternative is to run on to the next day's first bus, so that a day's figures aren't final until then.
+2. **Does rule 1 have to show in students' rounded averages?** Buses at 100, 1,800 and 3,500 seconds into a one-hour day score 805.6, and still do if the second is 10 seconds late. `between_buses` does tell them apart. The alternative is to show more decimal places.
+3. **Should `between_buses` take in the whole day?** It runs from the first bus with room to the last, so three buses 100 seconds apart, in an otherwise empty hour, score an even 50 seconds while students are shown 808.4. The alternative is to spread the even buses from opening to closing.
+4. **Should a bus that enters a clump be just one join?** Today, if it meets one member and then overtakes it to reach another that it hasn't been with, both meetings are listed, and counted in hotspots. The alternative is to list only the first.
 
 ## Rules that must always hold
 1. Bunched buses never score as well as the same buses evenly spaced.
@@ -24,7 +27,7 @@ Waits
 - Average waits are rounded up to a tenth of a second, and the even wait is rounded down.
 - Hours after midnight belong to the date and weekday when the service opened. A late night ends early if the next day opens.
 - An opening or closing time that the clock shows twice means the first. One that it skips means the moment of the jump.
-- A stop that no bus served, on a day when the route had events, is one gap from opening to closing.
+- A stop that no bus served is one gap from opening to closing. Typical waits only count it if the route had events that day.
 
 Events
 - Times are kept to the whole second, and replies give them in UTC.
@@ -39,10 +42,13 @@ Laps and clumps
 - A new lap begins when a bus visits a stop that's no further along the loop than its last one.
 - Reporting a stop again within 60 seconds of leaving it is the same visit. A bus that reports arriving is standing there until it next leaves or reports another stop, however long that takes.
 - A visit keeps its first arrival and its last departure. If it begins with a departure, its arrival is null, even if the bus arrives again.
-- If a bus arrives at a stop and leaves it in the same second, it arrived first. But if it was already standing there, it left and arrived again.
+- If a bus arrives at a stop and leaves it in the same second, it arrived first. But it left and arrived again if it was already standing there, or if its next report is leaving that stop over a minute later.
+- Stops that a bus reports in the same second are taken in the order of the loop. That starts from a visit that may not have ended, or else from the stop after its last one, and for its first reports of the day, from the first stop.
 - A lap's time runs from leaving the first stop to arriving there again, and is null unless both were reported.
 - Full buses count in clumps. Buses on different routes are never a clump, and don't end each other's gaps.
-- Buses stay one clump until they're over twice `clump_seconds` apart, or go a lap without being together.
+- Buses stay one clump until they're over twice `clump_seconds` apart, or go a lap without being seen together.
+- If a bus arrives again after its visit's last departure, clumps treat that visit's departure as missing.
+- A sighting lists a bus each time that it goes by, but the bus can only join the first time. After that, it's only followed back with the buses that went by since it last did.
 - Clumps that merge are one clump, with the older origin. The other's origin is among its joins.
 
 Limits
