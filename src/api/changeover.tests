@@ -1,0 +1,140 @@
+// Waits at the gym, on routes where one service day ends in the second that the next opens.
+import json
+import server/scenarios { Reply, anonymous }
+import ./campus { departure, dispatcher, new_bus, post_events, with_server }
+
+with scenarios
+
+const monday = "2026-12-07"
+const tuesday = "2026-12-08"
+const wednesday = "2026-12-09"
+const waits_path = "/routes/blue/stops/gym/waits"
+
+fn hours(days: Str, opens: Str, closes: Str) -> Text {
+  json.object().put("days", days.words().list()).put("opens", opens).put("closes", closes).finish()
+}
+
+fn daily(closes: Str = "00:00") -> Text { hours("mon tue wed thu fri sat sun", "00:00", closes) }
+
+fn plan(week: [Text], starts: Str = "2026-12-01", stops: Str = "union library gym") -> Text {
+  json.object()
+    .put("starts", starts)
+    .put("stops", stops.words().list())
+    .put("hours", week.map(listed => json.decode<json.RawJson>(listed)))
+    .finish()
+}
+
+fn with_plans(plans: [Text], scene: fn()) {
+  with_server(() => {
+    route = `{"name":"Owl","time_zone":"UTC","plans":[` + plans.join(",") + "]}"
+    expect dispatcher().put("/routes/blue", route).status() == 201
+    scene()
+  })
+}
+
+fn leave(stop: Str, date: Str, times: Str, full: Bool = false) {
+  events = times.words().map(at => departure(stop, "{at}:00", full, date))
+  expect post_events(new_bus("b1"), events).status() == 200
+}
+
+fn waits_on(date: Str) -> Reply { anonymous().get("{waits_path}?from={date}&to={date}") }
+
+// The average wait, the longest, and the seconds that were unserved, in Monday's hour 23.
+fn last_hour() -> (Text, Int, Int) {
+  report = waits_on(monday)
+  expect report.int_at("hours.size") == 24
+  (
+    report.json_at("hours.23.average_wait_seconds"),
+    report.int_at("hours.23.longest_wait_seconds"),
+    report.int_at("hours.23.unserved_seconds"),
+  )
+}
+
+// The figures of an hour whose buses leave at :00, at :30 and an hour after that.
+const served_next_day = `"average_wait_seconds":1800.0,"median_wait_seconds":1800,`
+  + `"nine_in_ten_wait_seconds":3240,"longest_wait_seconds":3600,`
+  + `"measured_seconds":3600,"unserved_seconds":0}`
+
+test "a rider waits through a changeover for the next day's first bus" {
+  with_plans([plan([daily()])], () => {
+    leave("gym", monday, "23:00 23:30")
+    leave("gym", tuesday, "00:30")
+    report = waits_on(monday)
+    expect report.json_at("hours.23") == `{"hour":23,` + served_next_day
+    expect report.int_at("days_measured") == 1 and report.int_at("days_without_events") == 0
+    expect anonymous().get("{waits_path}?from={monday}&to={tuesday}&day=mon").json_at("hours")
+      == report.json_at("hours")
+
+    gaps = anonymous().get("/routes/blue/stops/gym/gaps?date={monday}")
+    expect gaps.int_at("gaps.size") == 3
+    expect gaps.json_at("gaps.2")
+      == `{"start":"2026-12-07T23:30:00.000Z","end":"2026-12-08T00:00:00.000Z",`
+        + `"seconds":1800,"ends_with_bus":false}`
+  })
+}
+
+test "a changeover doesn't reward bunching" {
+  (minutes, figures) = each((["29", "31"], ("1684.0", 3480, 0)), (["00", "30"], ("900.0", 1800, 0)))
+  with_plans([plan([daily()])], () => {
+    for date in [monday, tuesday] {
+      for hour in 0..24 {
+        leave("gym", date, minutes.map(minute => "{hour.zero_pad(2)}:{minute}").join(" "))
+      }
+    }
+
+    expect last_hour() == figures
+  })
+}
+
+test "a full bus after a changeover ends no wait" {
+  with_plans([plan([daily()])], () => {
+    leave("gym", monday, "23:00 23:30")
+    leave("gym", tuesday, "00:30", full: true)
+    leave("gym", tuesday, "01:00")
+    expect last_hour() == ("2700.0", 5400, 0)
+  })
+}
+
+test "a wait crosses one changeover at most" {
+  with_plans([plan([daily()])], () => {
+    leave("gym", monday, "23:00 23:30")
+    leave("library", tuesday, "00:30")
+    leave("gym", wednesday, "00:10")
+    expect last_hour() == ("44100.0", 88_200, 1800)
+  })
+}
+
+test "a changeover into a day without events is a closing" {
+  with_plans([plan([daily()])], () => {
+    leave("gym", monday, "23:00 23:30")
+    expect last_hour() == ("900.0", 1800, 1800)
+  })
+}
+
+test "a changeover into a plan without the stop is a closing" {
+  with_plans([plan([daily()]), plan([daily()], tuesday, "union library")], () => {
+    leave("gym", monday, "23:00 23:30")
+    leave("gym", tuesday, "00:30")
+    leave("library", tuesday, "00:40")
+    expect last_hour() == ("900.0", 1800, 1800)
+  })
+}
+
+test "a break in service is a closing, however short" {
+  (closes, average, seconds) = each(("23:59", "885.3", 1740), ("23:59:59", "899.8", 1799))
+  with_plans([plan([daily(closes)])], () => {
+    leave("gym", monday, "23:00 23:30")
+    leave("gym", tuesday, "00:30")
+    expect last_hour() == (average, 1800, seconds)
+    expect waits_on(monday).int_at("hours.23.measured_seconds") == 1800 + seconds
+  })
+}
+
+test "a late night that's cut short by the next day ends in a changeover" {
+  with_plans([plan([hours("mon", "22:00", "03:00"), hours("tue", "02:00", "04:00")])], () => {
+    leave("gym", tuesday, "01:00 01:30 02:30")
+    report = waits_on(monday)
+    expect report.json_at("hours.1") == `{"hour":1,` + served_next_day
+    expect report.int_at("hours.size") == 4 and report.int_at("hours.2.hour") == 22
+  })
+}
