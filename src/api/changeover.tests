@@ -8,15 +8,15 @@ with scenarios
 const monday = "2026-12-07"
 const tuesday = "2026-12-08"
 const wednesday = "2026-12-09"
-const waits_path = "/routes/blue/stops/gym/waits"
+pub const waits_path = "/routes/blue/stops/gym/waits"
 
-fn hours(days: Str, opens: Str, closes: Str) -> Text {
+pub fn hours(days: Str, opens: Str, closes: Str) -> Text {
   json.object().put("days", days.words().list()).put("opens", opens).put("closes", closes).finish()
 }
 
 fn daily(closes: Str = "00:00") -> Text { hours("mon tue wed thu fri sat sun", "00:00", closes) }
 
-fn plan(week: [Text], starts: Str = "2026-12-01", stops: Str = "union library gym") -> Text {
+pub fn plan(week: [Text], starts: Str = "2026-12-01", stops: Str = "union library gym") -> Text {
   json.object()
     .put("starts", starts)
     .put("stops", stops.words().list())
@@ -24,7 +24,7 @@ fn plan(week: [Text], starts: Str = "2026-12-01", stops: Str = "union library gy
     .finish()
 }
 
-fn with_plans(plans: [Text], scene: fn()) {
+pub fn with_plans(plans: [Text], scene: fn()) {
   with_server(() => {
     route = `{"name":"Owl","time_zone":"UTC","plans":[` + plans.join(",") + "]}"
     expect dispatcher().put("/routes/blue", route).status() == 201

@@ -1,0 +1,158 @@
+// Compares the hourly waits with those of a rider for every second of four days. Each day may be
+// short or last all night, and may end in a changeover, a break or the present.
+import json
+import time
+import server/scenarios { anonymous, move_clock }
+import ../spacing { Seconds }
+import ./campus { departure, new_bus, post_events }
+import ./changeover { hours, plan, waits_path, with_plans }
+
+with scenarios
+
+// The present is on the last of these. Times are in seconds since the first one began.
+const dates: List<Text> = ["2027-02-26", "2027-02-27", "2027-02-28", "2027-03-01"]
+const weekdays: List<Text> = ["fri", "sat", "sun", "mon"]
+
+// Everything happens at a few seconds around 09:00, so that it often happens at once.
+const nine = 9 * 3600
+const gates: List<Int> = [nine - 30, nine - 29, nine + 30]
+const marks: List<Int> = [-31, -30, -29, -28, 0, 29, 30, 31, 60].map(second => nine + second)
+
+type Gate = Int where 0 <= it <= 2
+type Mark = Int where 0 <= it <= 8
+type Quirk = usual | suspended | skips_gym
+type Reported = pickup | full_bus | arrival | at_union
+
+data Day {
+  opens: Gate,
+  closes: Gate,
+  quirk: Quirk,
+  is_chosen: Bool,
+  reports: List<(Mark, Reported)>,
+}
+
+fn clock_at(second: Int) -> Text {
+  [second / 3600, second / 60 % 60, second % 60].map(part => part.zero_pad(2)).join(":")
+}
+
+fn Day.plan(self, index: Int) -> Text {
+  open = hours(weekdays[index], clock_at(gates[@opens]), clock_at(gates[@closes]))
+  match @quirk {
+    :usual => plan([open], dates[index])
+    :suspended => plan([], dates[index])
+    :skips_gym => plan([open], dates[index], "union library")
+  }
+}
+
+fn Day.events(self, index: Int) -> List<Text> {
+  @reports.map(((mark, what)) => {
+    stop = if what is :at_union { "union" } else { "gym" }
+    event = departure(stop, clock_at(marks[mark]), what is :full_bus, dates[index])
+    if what is :arrival { event.replace("departure", "arrival") } else { event }
+  })
+}
+
+// The model keeps the days, and what was reported at each second.
+data World { days: List<Day>, reports: Set<(Int, Reported)>, now: Int }
+
+fn World.opening(self, index: Int) -> Int? {
+  day = try @days.get(index)
+  if day.quirk is :suspended { none } else { index * 86_400 + gates[day.opens] }
+}
+
+// When the day's service began and ended, if it has had any.
+fn World.service(self, index: Int) -> (Int, Int)? {
+  (start, day) = (try @opening(index), @days[index])
+  closes = index * 86_400 + gates[day.closes] + if day.closes > day.opens { 0 } else { 86_400 }
+  end = min(min(closes, @opening(index + 1) else closes), @now)
+  if start < end { (start, end) } else { none }
+}
+
+fn World.is_planned(self, index: Int) -> Bool {
+  @service(index) is not none and @days[index].quirk is :usual
+}
+
+fn World.is_measured(self, index: Int) -> Bool {
+  (start, end) = @service(index) else return false
+  @is_planned(index) and @reports.any(((at, _)) => start <= at <= end and @opening(index + 1) != at)
+}
+
+// For each second of the day, its hour, the wait of someone who turns up then, and whether a bus
+// ends it. Each wait is half a second less than its entry.
+fn World.riders(self, index: Int) -> List<(Int, Int, Bool)> {
+  if not @is_measured(index) { return [] }
+  (start, end) = @service(index) else panic("it's measured")
+  var gives_up = end
+  if @service(index + 1) is some((opens, closes)) and opens == end and @is_measured(index + 1) {
+    gives_up = closes
+  }
+
+  // A bus that's reported twice was full if either report says so.
+  pickups = @reports
+    .filter_map(((at, what)) => if what is :pickup { at } else { none })
+    .filter(at => at <= gives_up and not @reports.has((at, :full_bus)))
+    .sorted()
+
+  List.filled_by(end - start, since => {
+    second = start + since
+    boards = pickups.first_where(at => at > second)
+    (second / 3600 % 24, (boards else gives_up) - second, boards is not none)
+  })
+}
+
+fn World.expect_waits(self, query: Str, asked: [Int]) {
+  var by_hour = List.filled(24, List<Int>()), unserved = [0; 24]
+  for (hour, wait, is_served) in asked.flat_map(index => @riders(index)) {
+    by_hour[hour].push(wait)
+    if not is_served { unserved[hour] += 1 }
+  }
+
+  var shown = List<Text>()
+  for hour, unsorted in by_hour {
+    if unsorted.is_empty() { continue }
+    waits = unsorted.sorted()
+    tenths = waits.sum(wait => 10 * wait - 5).ceil_div(waits.size)
+    figures = json.object()
+      .put("hour", hour)
+      .put("average_wait_seconds", Seconds.units(tenths))
+      .put("median_wait_seconds", waits[waits.size.ceil_div(2) - 1])
+      .put("nine_in_ten_wait_seconds", waits[(9 * waits.size).ceil_div(10) - 1])
+      .put("longest_wait_seconds", waits[waits.size - 1])
+      .put("measured_seconds", waits.size)
+      .put("unserved_seconds", unserved[hour])
+
+    shown.push(figures.finish())
+  }
+
+  reply = anonymous().get("{waits_path}?{query}")
+  measured = asked.count(index => @is_measured(index))
+  expect reply.int_at("days_measured") == measured
+  expect reply.int_at("days_without_events") == asked.count(index => @is_planned(index)) - measured
+  expect reply.json_at("hours") == "[" + shown.join(",") + "]"
+}
+
+test "each hour shows the waits of those who turn up in it, wherever their bus is" (
+  days: [Day; 4],
+  present: Mark,
+) {
+  var plans: List<Text> = [plan([])], events = List<Text>(), reports = Set<(Int, Reported)>()
+  for index, day in days {
+    plans.push(day.plan(index))
+    events.append(day.events(index))
+    reports.extend(day.reports.map(((mark, what)) => (index * 86_400 + marks[mark], what)))
+  }
+
+  world = World { days: copy days[..], reports, now: 3 * 86_400 + marks[present] }
+  with_plans(plans, () => {
+    expect post_events(new_bus("b1"), events).status() == 200
+    now = time.parse("{dates[3]}T{clock_at(marks[present])}Z") else panic("a time")
+    move_clock(now - Clock.now())
+
+    for index, date in dates { world.expect_waits("from={date}&to={date}", [index]) }
+
+    // No date is a Tuesday, so the query always names a weekday.
+    chosen = [0, 1, 2, 3].filter(index => days[index].is_chosen)
+    chosen_days = chosen.map(index => "&day={weekdays[index]}").join("")
+    world.expect_waits("from={dates[0]}&to={dates[3]}&day=tue{chosen_days}", chosen)
+  })
+}
