@@ -1,16 +1,15 @@
 # Notes
 
 ## Open questions
-1. **Should waits and clumps carry on into the next day on a route that never closes?** Today the changeover counts as closing. With buses at :15 and :45 around the clock, hour 23 shows 675 seconds, with 900 unserved, where riders really wait 900 and all are served. That strains rule 4. A clump that runs through the changeover is also counted again, as `first_seen`. The alternative is to run on to the next day's first bus, so that a day's figures aren't final until then.
-2. **Does rule 1 have to show in students' rounded averages?** Buses at 100, 1,800 and 3,500 seconds into a one-hour day score 805.6, and still do if the second is 10 seconds late. `between_buses` does tell them apart. The alternative is to show more decimal places.
-3. **Should `between_buses` take in the whole day?** It runs from the first bus with room to the last, so three buses 100 seconds apart, in an otherwise empty hour, score an even 50 seconds while students are shown 808.4. The alternative is to spread the even buses from opening to closing.
-4. **Should a bus that enters a clump be just one join?** Today, if it meets one member and then overtakes it to reach another that it hasn't been with, both meetings are listed, and counted in hotspots. The alternative is to list only the first.
+1. **Does rule 1 have to show in students' rounded averages?** Buses at 100, 1,800 and 3,500 seconds into a one-hour day score 805.6, and still do if the second is 10 seconds late. `between_buses` does tell them apart. The alternative is to show more decimal places.
+2. **Should `between_buses` take in the whole day?** It runs from the first bus with room to the last, so three buses 100 seconds apart, in an otherwise empty hour, score an even 50 seconds while students are shown 808.4. The alternative is to spread the even buses from opening to closing.
+3. **Should a bus that enters a clump be just one join?** Today, if it meets one member and then overtakes it to reach another that it hasn't been with, both meetings are listed, and counted in hotspots. The alternative is to list only the first.
 
 ## Rules that must always hold
 1. Bunched buses never score as well as the same buses evenly spaced.
-2. A full bus doesn't end my wait.
-3. Hours outside the service day never count as gaps, and every second inside it counts once.
-4. The wait shown for an hour is the one I'd have by turning up at a random moment in that hour.
+2. A full bus doesn't end my wait, on either side of a changeover.
+3. Time when the route is closed never counts as a gap or as waiting, and every second of service counts once.
+4. The wait shown for an hour is the one I'd have by turning up at a random moment in that hour, even if my bus comes after a changeover.
 5. A clump is only blamed on a stop or a stretch that its buses entered apart and left together.
 6. An event that was accepted is never lost, and posting it late or twice changes nothing.
 7. Only a bus can post its events, and only dispatchers can change routes, issue keys or follow buses.
@@ -20,13 +19,14 @@
 ## Other rules
 Waits
 - A wait ends when a bus with room leaves, and not when it arrives. So a departure that's never posted makes a gap look longer than it was.
-- Riders who turn up after the last bus with room are counted as waiting until closing, and that time is shown as unserved.
+- Riders who get no bus are counted as waiting until closing, or as README.md says for a changeover. The time in which they turned up is shown as unserved.
 - A day with no events is left out of typical waits, and counted beside them. An event in its opening or closing second is enough to have it measured, unless the next day opens in that same second.
 - In rule 1, the buses are spaced evenly between the same first and last departures. A single hour may still gain from buses that bunch into it.
 - The time from opening to a stop's first bus is a gap. While a day is running, its last gap ends at the present, and counts as unserved.
 - Average waits are rounded up to a tenth of a second, and the even wait is rounded down.
 - Hours after midnight belong to the date and weekday when the service opened. A late night ends early if the next day opens.
 - An opening or closing time that the clock shows twice means the first. One that it skips means the moment of the jump.
+- A break in service that the clock jumps over takes no time, so it's a changeover.
 - A stop that no bus served is one gap from opening to closing. Typical waits only count it if the route had events that day.
 
 Events

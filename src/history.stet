@@ -1,6 +1,7 @@
 // Saves events, and reads them back. Nothing that's measured from them is stored, so it doesn't
 // matter in what order they're posted.
 import time
+import server/store
 import ./event { Event, Kind }
 import ./service_day { ServiceDay }
 import ./state { EventKey, EventRow, State }
@@ -50,16 +51,34 @@ spec fn key_of(route_id: Str, event: Event) -> EventKey {
   (route_id, event.stop, event.at, event.bus, event.kind.name)
 }
 
-// Includes those in the very second that the day opens or closes.
 pub fn events_at(state: State, route_id: Str, stop: Str, day: ServiceDay) -> List<Event> {
-  state.events.all()
-    .from((route_id, stop, day.span.start))
-    .through((route_id, stop, day.span.end))
-    .map(row => {
-      (_, _, at, bus, kind_name) = row.key()
-      kind = Kind.from_name(kind_name) else panic("a key has the name of a kind")
-      Event { bus, stop, kind, at, full: row.value().full }
-    })
+  rows_at(state, route_id, stop, day).map(row => event_of(stop, row))
+}
+
+// The day's first departure with room from the stop. It reads no further than that.
+pub fn first_pickup(state: State, route_id: Str, stop: Str, day: ServiceDay) -> Event? {
+  for row in rows_at(state, route_id, stop, day) {
+    event = event_of(stop, row)
+    if event.kind is :departure and not event.full { return event }
+  }
+
+  none
+}
+
+// In order of time, including those in the very second that the day opens or closes.
+fn rows_at(
+  state: State,
+  route_id: Str,
+  stop: Str,
+  day: ServiceDay,
+) -> store.Iter<EventKey, EventRow, store.OnDisk> {
+  state.events.all().from((route_id, stop, day.span.start)).through((route_id, stop, day.span.end))
+}
+
+fn event_of(stop: Str, row: store.IterRow<EventKey, EventRow>) -> Event {
+  (_, _, at, bus, kind_name) = row.key()
+  kind = Kind.from_name(kind_name) else panic("a key has the name of a kind")
+  Event { bus, stop, kind, at, full: row.value().full }
 }
 
 pub fn events_on(state: State, route_id: Str, day: ServiceDay) -> List<Event> {

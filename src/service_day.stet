@@ -49,6 +49,18 @@ pub fn service_day(route: Route, date: ServiceDate, now: Moment) -> ServiceDay? 
   }
 }
 
+// The service day that opens in the second that `day` ends, if that's a changeover. Where the clock
+// jumps past midnight, it may be two dates later.
+pub fn day_after_changeover(route: Route, day: ServiceDay, now: Moment) -> ServiceDay? {
+  claim if result is some(next) {
+    next.span.start == day.span.end and next.span.end <= now.seconds()
+  }
+
+  [day_after(day.date), day_after(day_after(day.date))]
+    .filter_map(date => service_day(route, try ServiceDate.of(date), now))
+    .first_where(next => next.span.start == day.span.end)
+}
+
 // The local date, or the one before while its service is still running past midnight.
 pub fn current_date(route: Route, now: Moment) -> ServiceDate {
   local = route.local_zone()

@@ -11,37 +11,38 @@ part proofs/waits
 // Claims put one at the stop in every second, where the code works with whole groups.
 spec data Rider { wait: Int, is_served: Bool }
 
-// They wait for the next bus that leaves with room, or else until the day ends.
-spec fn rider_at(second: Int, stop: Str, day: Span, events: [Event]) -> Rider {
+// They wait for the next bus that leaves with room, or else until `service` ends. That's their
+// service day, and the next if they can wait on through a changeover.
+spec fn rider_at(second: Int, stop: Str, service: Span, events: [Event]) -> Rider {
   boards = events
-    .filter(event => takes_riders(event, stop) and second < event.at <= day.end)
+    .filter(event => takes_riders(event, stop) and second < event.at <= service.end)
     .map(event => event.at)
     .min()
 
-  Rider { wait: (boards else day.end) - second, is_served: boards is not none }
+  Rider { wait: (boards else service.end) - second, is_served: boards is not none }
 }
 
-pub proof fn full_buses_change_no_wait(second: Int, stop: Str, day: Span, events: [Event]) {
-  claim rider_at(second, stop, day, events)
-    == rider_at(second, stop, day, events.filter(event => not event.full))
+pub proof fn full_buses_change_no_wait(second: Int, stop: Str, service: Span, events: [Event]) {
+  claim rider_at(second, stop, service, events)
+    == rider_at(second, stop, service, events.filter(event => not event.full))
 }
 
 pub proof fn filling_up_shortens_no_wait(
   second: Int,
   stop: Str,
-  day: Span,
+  service: Span,
   others: [Event],
   event: Event,
 ) {
   require others.size < Size.max_items()
-  claim rider_at(second, stop, day, others + [Event { ..event, full: true }]).wait
-    >= rider_at(second, stop, day, others + [event]).wait
+  claim rider_at(second, stop, service, others + [Event { ..event, full: true }]).wait
+    >= rider_at(second, stop, service, others + [event]).wait
 }
 
-// A rider for each second of the service day that's in `part`.
-spec fn riders_during(part: Span, stop: Str, day: Span, events: [Event]) -> List<Rider> {
-  range_list(max(part.start, day.start), min(part.end, day.end))
-    .map(second => rider_at(second, stop, day, events))
+// A rider for each second of `service` that's in `part`.
+spec fn riders_during(part: Span, stop: Str, service: Span, events: [Event]) -> List<Rider> {
+  range_list(max(part.start, service.start), min(part.end, service.end))
+    .map(second => rider_at(second, stop, service, events))
 }
 
 // Those who turn up during one gap and in one hour. Their waits are spread evenly over a range,
@@ -79,16 +80,31 @@ pub fn Waits.new() -> Waits {
   Waits { by_hour: List.filled(24, List<Riders>()) }
 }
 
-pub fn Waits.add_day(edit self, stop: Str, day: Span, events: [Event], clock_hours: [ClockHour]) {
+// Adds those who turn up in the day's `clock_hours`. If they can wait on into `next_day`, `events`
+// has to include its first departure with room.
+pub fn Waits.add_day(
+  edit self,
+  stop: Str,
+  day: Span,
+  events: [Event],
+  clock_hours: [ClockHour],
+  next_day: Span?,
+) {
+  // Nobody waits through a time when the route is closed.
+  proved require if next_day is some(next) { next.start == day.end }
+
   // Each hour gains a rider for each of its seconds, and nobody else.
+  spec both_days = Span { start: day.start, end: next_day?.end else day.end }
   claim every hour in 0..24 {
-    @riders(hour) == (old self).riders(hour) + riders_of_hour(hour, clock_hours, stop, day, events)
+    @riders(hour)
+      == (old self).riders(hour) + riders_of_hour(hour, clock_hours, stop, both_days, events)
   }
 
-  gaps = gaps_at(stop, day, events)
+  service = if next_day is some(next) { Span { ..day, end: next.end } } else { day }
+  gaps = gaps_at(stop, service, events)
   prove every index in 0..gaps.size {
     every second in gaps[index].start..gaps[index].end {
-      rider_at(second, stop, day, events)
+      rider_at(second, stop, service, events)
         == Rider { wait: gaps[index].end - second, is_served: index + 1 < gaps.size }
     }
   }
@@ -97,11 +113,12 @@ pub fn Waits.add_day(edit self, stop: Str, day: Span, events: [Event], clock_hou
     invariant @by_hour.size == 24
     invariant every hour in 0..24 {
       members_of(@by_hour[hour])
-        == (old self).riders(hour) + riders_of_hour(hour, clock_hours[..done], stop, day, events)
+        == (old self).riders(hour)
+          + riders_of_hour(hour, clock_hours[..done], stop, service, events)
     }
 
     groups = groups_during(part.span, gaps)
-    prove members_of(groups) == riders_during(part.span, stop, day, events)
+    prove members_of(groups) == riders_during(part.span, stop, service, events)
     prove members_of(@by_hour[part.hour] + groups)
       == members_of(@by_hour[part.hour]) + members_of(groups)
     @by_hour[part.hour].append(groups)
@@ -112,11 +129,11 @@ spec fn riders_of_hour(
   hour: Int,
   clock_hours: [ClockHour],
   stop: Str,
-  day: Span,
+  service: Span,
   events: [Event],
 ) -> List<Rider> {
   clock_hours.flat_map(part => if part.hour == hour {
-    riders_during(part.span, stop, day, events)
+    riders_during(part.span, stop, service, events)
   } else {
     []
   })
@@ -155,7 +172,7 @@ pub data TypicalWait {
   nine_in_ten_wait_seconds: Int,
   longest_wait_seconds: Int,
   measured_seconds: Int,
-  unserved_seconds: Int,  // the part of that time after the day's last bus with room
+  unserved_seconds: Int,  // the part of that time whose riders got no bus
 }
 
 spec fn TypicalWait.describes(self, riders: [Rider]) -> Bool {

@@ -20,7 +20,7 @@ fn typical(days: [List<Departure>], clock_hours: [ClockHour] = hours) -> List<Ty
       full: bus.full,
     })
 
-    waits.add_day("gym", day, events, clock_hours)
+    waits.add_day("gym", day, events, clock_hours, next_day: none)
   }
 
   waits.typical()

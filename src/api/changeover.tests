@@ -1,4 +1,4 @@
-// Waits at the gym, on routes where one service day ends in the second that the next opens.
+// Routes where one service day ends in the second that the next opens.
 import json
 import server/scenarios { Reply, anonymous }
 import ./campus { departure, dispatcher, new_bus, post_events, with_server }
@@ -111,6 +111,15 @@ test "a changeover into a day without events is a closing" {
   })
 }
 
+test "an event in a changeover's second counts for the day that opens" {
+  (date, figures) = each((tuesday, ("44100.0", 88_200, 1800)), (wednesday, ("900.0", 1800, 1800)))
+  with_plans([plan([daily()])], () => {
+    leave("gym", monday, "23:00 23:30")
+    leave("library", date, "00:00")
+    expect last_hour() == figures
+  })
+}
+
 test "a changeover into a plan without the stop is a closing" {
   with_plans([plan([daily()]), plan([daily()], tuesday, "union library")], () => {
     leave("gym", monday, "23:00 23:30")
@@ -136,5 +145,25 @@ test "a late night that's cut short by the next day ends in a changeover" {
     report = waits_on(monday)
     expect report.json_at("hours.1") == `{"hour":1,` + served_next_day
     expect report.int_at("hours.size") == 4 and report.int_at("hours.2.hour") == 22
+  })
+}
+
+test "a clump that runs through a changeover is first seen on the next day" {
+  with_plans([plan([daily()])], () => {
+    for (bus, left_union) in [("b1", "23:40:00"), ("b2", "23:50:00")] {
+      events = [
+        departure("union", left_union, date: monday),
+        departure("library", "23:55:00", date: monday),
+        departure("gym", "00:05:00", date: tuesday),
+      ]
+
+      expect post_events(new_bus(bus), events).status() == 200
+    }
+
+    for (date, kind) in [(monday, "between"), (tuesday, "first_seen")] {
+      report = dispatcher().get("/routes/blue/clumps?date={date}")
+      expect report.int_at("clumps.size") == 1
+      expect report.text_at("clumps.0.origin.place.kind") == kind
+    }
   })
 }

@@ -9,7 +9,7 @@ import ../gaps { gaps_at, gaps_between_buses }
 import ../history
 import ../laps { bus_days }
 import ../route { Id, Route }
-import ../service_day { ServiceDay, service_day }
+import ../service_day { ServiceDay, Span, day_after_changeover, service_day }
 import ../spacing { Spacing }
 import ../state { State, database }
 import ../waits { TypicalWait, Waits }
@@ -43,14 +43,24 @@ fn show_waits(
 ) -> WaitsReport {
   now = Clock.now()
   database.read(request, state => {
-    period = query.resolve(route_with_stop(state, route_id, stop), now)
+    route = route_with_stop(state, route_id, stop)
+    period = query.resolve(route, now)
     planned = period.days.filter(day => day.plan.stops.has(stop))
     measured = planned.filter(day => history.has_events(state, route_id, day))
 
     var waits = Waits.new()
     for day in measured {
-      events = history.events_at(state, route_id, stop, day)
-      waits.add_day(stop, day.span, events, day.clock_hours)
+      var events = history.events_at(state, route_id, stop, day), next_day: Span? = none
+
+      // A changeover counts as closing, unless the next day would be measured at this stop too.
+      if day_after_changeover(route, day, now) is some(next)
+          and next.plan.stops.has(stop)
+          and history.has_events(state, route_id, next) {
+        next_day = next.span
+        if history.first_pickup(state, route_id, stop, next) is some(bus) { events.push(bus) }
+      }
+
+      waits.add_day(stop, day.span, events, day.clock_hours, next_day)
     }
 
     WaitsReport {
