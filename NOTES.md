@@ -1,12 +1,10 @@
 # Notes
 
 ## Open questions
-1. **Does rule 1 have to show in students' rounded averages?** Buses at 100, 1,800 and 3,500 seconds into a one-hour day score 805.6, and still do if the second is 10 seconds late. `between_buses` does tell them apart. The alternative is to show more decimal places.
-2. **Should `between_buses` take in the whole day?** It runs from the first bus with room to the last, so three buses 100 seconds apart, in an otherwise empty hour, score an even 50 seconds while students are shown 808.4. The alternative is to spread the even buses from opening to closing.
-3. **Should a bus that enters a clump be just one join?** Today, if it meets one member and then overtakes it to reach another that it hasn't been with, both meetings are listed, and counted in hotspots. The alternative is to list only the first.
+None.
 
 ## Rules that must always hold
-1. Bunched buses never score as well as the same buses evenly spaced.
+1. Bunched buses never score as well as the same buses evenly spaced, though very slight bunching may tie in students' rounded averages.
 2. A full bus doesn't end my wait, on either side of a changeover.
 3. Time when the route is closed never counts as a gap or as waiting, and every second of service counts once.
 4. The wait shown for an hour is the one I'd have by turning up at a random moment in that hour, even if my bus comes after a changeover.
