@@ -88,6 +88,7 @@ def read_back():
     for route, stop_count in STOP_COUNTS.items():
         hours = report(f"/routes/{route}/stops/s1/waits?{period}", token=None)["hours"]
         assert [hour["measured_seconds"] for hour in hours] == [3600 * DAYS] * 24
+        assert hours[23]["unserved_seconds"] == 3600  # Only the last night has no bus after it.
         stop = report(f"/routes/{route}/stops/s1/gaps?{day}", token=None)
         gaps = stop["gaps"]
         between = [gap["seconds"] for gap in gaps[1:-1]]  # No bus reopens its doors.
