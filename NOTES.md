@@ -4,22 +4,25 @@
 None.
 
 ## Rules that must always hold
-1. Bunched buses never score as well as the same buses evenly spaced, though very slight bunching may tie in students' rounded averages.
+1. Bunched buses never score as well as the same buses evenly spaced, though very slight bunching may tie in students' rounded averages. With outages, this is about the gaps that remain.
 2. A full bus doesn't end my wait, on either side of a changeover.
-3. Time when the route is closed never counts as a gap or as waiting, and every second of service counts once.
-4. The wait shown for an hour is the one I'd have by turning up at a random moment in that hour, even if my bus comes after a changeover.
+3. Time when the route is closed never counts as a gap or as waiting, and every second of service counts once, as measured or as outage.
+4. The wait shown for an hour is the one I'd have by turning up at a random moment in that hour, even if my bus comes after a changeover, unless an outage catches my wait.
 5. A clump is only blamed on a stop or a stretch that its buses entered apart and left together.
 6. An event that was accepted is never lost, and posting it late or twice changes nothing.
 7. Only a bus can post its events, and only dispatchers can change routes, issue keys or follow buses.
 8. Reopening the doors within a minute never adds a lap.
 9. One visit to a stop is one bus in `between_buses`, however often its doors open.
+10. An outage only leaves riders out: exactly those whose wait it catches. It changes nobody else's wait, and an hour's measured and outage seconds add up to what's measured without outages.
+11. Removing an outage gives the very answers I'd have had if I'd never marked it.
+12. Only dispatchers can change outages, or read their ids and reasons.
 
 ## Other rules
 Waits
 - A wait ends when a bus with room leaves, and not when it arrives. So a departure that's never posted makes a gap look longer than it was.
 - Riders who get no bus are counted as waiting until closing, or as README.md says for a changeover. The time in which they turned up is shown as unserved.
 - A day with no events is left out of typical waits, and counted beside them. An event in its opening or closing second is enough to have it measured, unless the next day opens in that same second.
-- In rule 1, the buses are spaced evenly between the same first and last departures. A single hour may still gain from buses that bunch into it.
+- In rule 1, the buses are spaced evenly between the same first and last departures, less any gaps that are caught. A single hour may still gain from buses that bunch into it.
 - The time from opening to a stop's first bus is a gap. While a day is running, its last gap ends at the present, and counts as unserved.
 - Average waits are rounded up to a tenth of a second, and the even wait is rounded down.
 - Hours after midnight belong to the date and weekday when the service opened. A late night ends early if the next day opens.
@@ -42,14 +45,23 @@ Laps and clumps
 - A visit keeps its first arrival and its last departure. If it begins with a departure, its arrival is null, even if the bus arrives again.
 - If a bus arrives at a stop and leaves it in the same second, it arrived first. But it left and arrived again if it was already standing there, or if its next report is leaving that stop over a minute later.
 - Stops that a bus reports in the same second are taken in the order of the loop. That starts from a visit that may not have ended, or else from the stop after its last one, and for its first reports of the day, from the first stop.
-- A lap's time runs from leaving the first stop to arriving there again, and is null unless both were reported.
+- A lap's time runs from leaving the first stop to arriving there again, and is null unless both were reported. It's also null if it's caught at the first stop of that day's plan.
 - Full buses count in clumps. Buses on different routes are never a clump, and don't end each other's gaps.
 - Buses stay one clump until they're over twice `clump_seconds` apart, or go a lap without being seen together.
 - If a bus arrives again after its visit's last departure, clumps treat that visit's departure as missing.
 - A sighting lists a bus each time that it goes by, but the bus can only join the first time. After that, it's only followed back with the buses that went by since it last did.
 - Clumps that merge are one clump, with the older origin. The other's origin is among its joins.
 
+Outages
+- An outage's times are cut to the whole second before `end` is compared with `start`. They may be before the route's first plan.
+- Its stops are checked when it's put, and shown in the order given. It keeps a stop that the route later loses.
+- Each outage catches by itself. So a span of no length, such as the gap between two buses that leave together, is caught strictly inside one, and not where two only touch.
+- A rider who gets no bus is only caught by an outage that starts before their wait is cut off, as at closing or the present.
+- Events in an outage still count for everything else: they end waits, and have their day measured or waited on into.
+- A `between` place is only caught at its `from` and its `to`, and not at the stops between them.
+
 Limits
+- A route holds 1,000 outages. One more gets 409, though one can still be replaced.
 - A route has up to 500 plans, each of 2 to 100 stops. A request's body is at most 1 MiB.
 - For each date in UTC, a route takes 5,000 events from one bus, and 50,000 in all. More get 409.
 - A period is at most 124 days.
