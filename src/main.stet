@@ -12,6 +12,7 @@ import ./api/buses
 import ./api/clump_reports
 import ./api/events
 import ./api/lap_reports
+import ./api/outages
 import ./api/routes
 import ./api/stops
 import ./state { database }
@@ -30,6 +31,7 @@ fn add_routes(edit router: http.Router<Text>) {
   routes.add_routes(edit router)
   buses.add_routes(edit router)
   events.add_routes(edit router)
+  outages.add_routes(edit router)
   stops.add_routes(edit router)
   lap_reports.add_routes(edit router)
   clump_reports.add_routes(edit router)

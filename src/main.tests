@@ -1,7 +1,8 @@
 // These find the server's endpoints by themselves, so they cover any that are added later.
+import json
 import server/access_test { Customer }
 import server/request_search
-import server/scenarios { anonymous }
+import server/scenarios { Reply, anonymous }
 import server/two_worlds
 import ./api/campus { departure, dispatcher, new_bus, post_events, with_blue_loop }
 
@@ -13,6 +14,15 @@ const night_owl = `{"name":"Night Owl","time_zone":"America/Chicago","plans":[`
   + `{"days":["sun"],"opens":"02:00","closes":"02:00"}]},`
   + `{"starts":"2027-06-01","stops":["union","gym"],"hours":[]}]}`
 
+fn mark_outage(id: Str, reason: Str) -> Reply {
+  outage = json.object()
+    .put("start", "2027-03-01T08:20:00Z")
+    .put("end", "2027-03-01T08:30:00Z")
+    .put("reason", reason)
+
+  dispatcher().put("/routes/blue/outages/{id}", outage.finish())
+}
+
 fn set_up_bus(name: Str) -> Customer {
   for days in [`"tue"`, `"wed"`, `"thu"`, `"sat"`, `"fri","sat"`] {
     _ = dispatcher().put("/routes/owl", night_owl.replace(`"fri","sat"`, days))
@@ -20,6 +30,9 @@ fn set_up_bus(name: Str) -> Customer {
 
   bus = new_bus(name)
   _ = post_events(bus, [departure("gym", "08:10:00")])
+
+  // The access test loses the bus's sign-in if an outage has the same id as the bus.
+  _ = mark_outage("{name}-tracker", "{name}'s tracker died")
   for report in ["waits", "gaps"] { _ = bus.get("/routes/blue/stops/gym/{report}") }
   Customer {
     people: [bus],
@@ -27,6 +40,7 @@ fn set_up_bus(name: Str) -> Customer {
     staff_only: [
       "/buses/*",
       "PUT /routes/:route_id",
+      "/routes/:route_id/outages/*",
       "/routes/:route_id/laps",
       "/routes/:route_id/clumps",
       "/routes/:route_id/hotspots",
@@ -70,5 +84,21 @@ test "only a dispatcher can tell that a bus has a key" {
       outsiders: [new_bus("b2"), anonymous()],
       () => dispatcher().post("/buses/b1/key", ""),
     )
+  })
+}
+
+test "only a dispatcher can tell an outage's id or reason" {
+  set_time_limit(120s)
+  two_worlds.run(with_blue_loop, worlds => {
+    bus = new_bus("b1")
+    expect post_events(bus, [departure("gym", "08:10:00")]).status() == 200
+    _ = worlds.secretly_either(
+      owner: dispatcher(),
+      outsiders: [bus, anonymous()],
+      () => mark_outage("tracker", "b2's tracker died"),
+      () => mark_outage("road", "roadworks"),
+    )
+
+    worlds.also_get(["/routes/blue/stops/gym/waits", "/routes/blue/stops/gym/gaps"])
   })
 }

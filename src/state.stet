@@ -4,6 +4,7 @@ import time
 import server/saved_state
 import server/store
 import ./access { bus_prefix, bus_role, dispatcher_role }
+import ./outage { Outage }
 import ./route { Route }
 
 // A bus that may post events. Only the hash of its key is kept.
@@ -26,6 +27,9 @@ pub type State {
 
   // For the quotas: how many events there are for each route, date in UTC and bus.
   pub event_counts: store.Table<(Text, time.Date, Text), Int, store.OnDisk> = store.Table(),
+
+  // By route and id. Every report reads all of its route's, so they're shared and not copied.
+  pub outages: store.Table<(Text, Text), Frozen<Outage>> = store.Table(),
 }
 
 pub State is store.Tables
@@ -54,6 +58,14 @@ pub State is saved_state.Stored {
 
     kept_dispatchers = tx.keeps_rule("only dispatchers can change routes or keys", only_dispatchers)
     proved require kept_dispatchers
+
+    outages_stand = after.outages.all_changes(before.outages, (_, _, _) => false)
+    kept_outages = tx.keeps_rule(
+      "only dispatchers can change outages",
+      tx.role == dispatcher_role or outages_stand,
+    )
+
+    proved require kept_outages
   }
 
   // A key may be revoked while a request that signed in with it is still running.

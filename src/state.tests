@@ -1,7 +1,7 @@
 import json
 import ./api/campus { blue_loop }
 
-type Edit = add_event | mark_full | put_route | issue_key | revoke_key
+type Edit = add_event | mark_full | put_route | issue_key | revoke_key | put_outage | remove_outage
 
 // Whether the rules let this caller make the edit. The events and the keys are b1's.
 fn is_allowed(change: Edit, caller: Str, role: Int) -> Bool {
@@ -9,6 +9,8 @@ fn is_allowed(change: Edit, caller: Str, role: Int) -> Bool {
   var before = State {}
   before.events.put(key, EventRow { full: false })
   before.buses.put("b1", BusKey { hash: "old" })
+  outage = Frozen.of(Outage { start: 0, end: none, stops: none, reason: "roadworks" })
+  before.outages.put(("blue", "old"), outage)
 
   var after = copy before, tx = saved_state.fake_tx(caller, Moment.epoch(), role)
   match change {
@@ -17,6 +19,8 @@ fn is_allowed(change: Edit, caller: Str, role: Int) -> Bool {
     :put_route => after.routes.put("blue", json.decode<Route>(blue_loop))
     :issue_key => after.buses.put("b1", BusKey { hash: "new" })
     :revoke_key => after.buses.remove("b1")
+    :put_outage => after.outages.put(("blue", "new"), outage)
+    :remove_outage => after.outages.remove(("blue", "old"))
   }
 
   saved_state.run_rules(before, after, edit tx)
