@@ -59,9 +59,9 @@ fn cut(day: Span, times: [Int]) -> List<Span> {
   })
 }
 
-// The seconds from each bus to the next, at the stop with this position in the loop. A visit is one
+// The gaps from each bus to the next, at the stop with this position in the loop. A visit is one
 // bus, at its last departure with room.
-pub fn gaps_between_buses(position: Int, buses: [BusDay]) -> List<Int> {
+pub fn gaps_between_buses(position: Int, buses: [BusDay]) -> List<Span> {
   // There's one gap fewer than there are visits that took riders, and each runs to the next one.
   spec times = pickup_times(position, buses)
   claim result.size == max(times.size - 1, 0)
@@ -69,7 +69,9 @@ pub fn gaps_between_buses(position: Int, buses: [BusDay]) -> List<Int> {
     is_permutation(in_order, times)
       and in_order.is_sorted()
       and in_order.size == times.size
-      and every i in 1..in_order.size { result.get(i - 1) == in_order[i] - in_order[i - 1] }
+      and every i in 1..in_order.size {
+        result.get(i - 1) is some(gap) and gap.start == in_order[i - 1] and gap.end == in_order[i]
+      }
   }
 
   pickups = buses
@@ -79,8 +81,11 @@ pub fn gaps_between_buses(position: Int, buses: [BusDay]) -> List<Int> {
 
   prove is_permutation(pickups, times) by { pickups_by_bus(position, buses) }
 
-  var gaps = List<Int>()
-  for later in 1..pickups.size { gaps.push(pickups[later] - pickups[later - 1]) }
+  var gaps = List<Span>()
+  for later in 1..pickups.size {
+    gaps.push(Span { start: pickups[later - 1], end: pickups[later] })
+  }
+
   gaps
 }
 

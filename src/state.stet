@@ -75,4 +75,8 @@ pub State is saved_state.Stored {
   }
 }
 
+pub fn State.outages_on(self, route_id: Str) -> List<Frozen<Outage>> {
+  @outages.all().under(route_id).values()
+}
+
 pub const database = saved_state.Database<State>.new()

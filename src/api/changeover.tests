@@ -69,7 +69,7 @@ test "a rider waits through a changeover for the next day's first bus" {
     expect gaps.int_at("gaps.size") == 3
     expect gaps.json_at("gaps.2")
       == `{"start":"2026-12-07T23:30:00.000Z","end":"2026-12-08T00:00:00.000Z",`
-        + `"seconds":1800,"ends_with_bus":false}`
+        + `"seconds":1800,"ends_with_bus":false,"in_outage":false}`
   })
 }
 

@@ -63,6 +63,7 @@ fn gap(day: Int, from: Int, to: Int, ends_with_bus: Bool) -> Text {
     .put("end", moment(day, to))
     .put("seconds", to - from)
     .put("ends_with_bus", ends_with_bus)
+    .put("in_outage", false)
     .finish()
 }
 

@@ -4,6 +4,7 @@ import json { Json }
 import time
 import server/http { Anyone, Request }
 import server/verbs { Verbs }
+import ../downtime { Downtime }
 import ../event { Event }
 import ../gaps { gaps_at, gaps_between_buses }
 import ../history
@@ -73,7 +74,7 @@ fn show_waits(
   })
 }
 
-data Gap { start: Moment, end: Moment, seconds: Int, ends_with_bus: Bool }
+data Gap { start: Moment, end: Moment, seconds: Int, ends_with_bus: Bool, in_outage: Bool }
 
 data GapsReport {
   date: time.Date,
@@ -90,12 +91,13 @@ fn show_gaps(_: Anyone, request: Request, route_id: Id, stop: Id, query: DateQue
     route = route_with_stop(state, route_id, stop)
     date = query.resolve(route, now)
     day = service_day(route, date, now) else return GapsReport { date }
-    report_gaps(stop, day, history.events_on(state, route_id, day))
+    downtime = Downtime.at(stop, state.outages_on(route_id))
+    report_gaps(stop, day, history.events_on(state, route_id, day), downtime)
   })
 }
 
 // Takes the events of every stop, since a report from another one ends a bus's visit to this one.
-fn report_gaps(stop: Str, day: ServiceDay, events: [Event]) -> GapsReport {
+fn report_gaps(stop: Str, day: ServiceDay, events: [Event], downtime: Downtime) -> GapsReport {
   position = day.plan.stops.find_where(id => id == stop) else return GapsReport { date: day.date }
   spans = gaps_at(stop, day.span, events)
   var gaps = List<Gap>()
@@ -106,7 +108,7 @@ fn report_gaps(stop: Str, day: ServiceDay, events: [Event]) -> GapsReport {
     // A bus that leaves right at opening or closing has no gap on that side.
     if is_between_buses or seconds > 0 {
       (start, end) = (Moment.from_seconds(span.start), Moment.from_seconds(span.end))
-      gaps.push(Gap { start, end, seconds, ends_with_bus })
+      gaps.push(Gap { start, end, seconds, ends_with_bus, in_outage: downtime.catches(span) })
     }
   }
 
@@ -114,6 +116,9 @@ fn report_gaps(stop: Str, day: ServiceDay, events: [Event]) -> GapsReport {
     .filter(event => event.stop == stop and event.kind is :departure and event.full)
     .map(event => Moment.from_seconds(event.at))
 
-  between_buses = Spacing.of(gaps_between_buses(position, bus_days(day.plan.stops, events)))
-  GapsReport { date: day.date, between_buses, gaps, full_departures }
+  remaining = gaps_between_buses(position, bus_days(day.plan.stops, events))
+    .filter(gap => not downtime.catches(gap))
+    .map(gap => gap.seconds())
+
+  GapsReport { date: day.date, between_buses: Spacing.of(remaining), gaps, full_departures }
 }

@@ -156,6 +156,6 @@ test "each visit that takes riders is one bus between buses, however its doors r
     times = last_boardings(trips, stop)
     var gaps = List<Int>()
     for later in 1..times.size { gaps.push(times[later] - times[later - 1]) }
-    expect report_gaps(stop, day, events).between_buses == Spacing.of(gaps)
+    expect report_gaps(stop, day, events, Downtime.at(stop, [])).between_buses == Spacing.of(gaps)
   }
 }
