@@ -3,7 +3,7 @@ import ./outage { Outage }
 import ./service_day { Span }
 
 // The rule, for claims. Touching at an edge isn't enough.
-pub spec fn is_caught(stop: Str, start: Int, end: Int, outages: [Frozen<Outage>]) -> Bool {
+pub spec fn is_caught_at(stop: Str, start: Int, end: Int, outages: [Frozen<Outage>]) -> Bool {
   any outage in outages {
     (if outage.stops is some(stops) {
       any id in stops { id == stop }
@@ -45,7 +45,7 @@ spec fn any_catch(times: [Times], start: Int, end: Int) -> Bool {
 pub fn Downtime.at(stop: Str, outages: [Frozen<Outage>]) -> Downtime {
   claim every start: Int {
     every end: Int {
-      result.is_caught(start, end) == is_caught(stop, start, end, outages)
+      result.is_caught(start, end) == is_caught_at(stop, start, end, outages)
     }
   }
 
@@ -78,6 +78,15 @@ pub fn Downtime.catches(self, span: Span) -> Bool {
   claim result == @is_caught(span.start, span.end)
 
   @last_to_start_before(span.end) is some(outage) and outage.ends_after(span.start)
+}
+
+// Of the waits that begin in a gap and run to its end, those that begin before this are caught.
+pub fn Downtime.caught_until(self, gap: Span) -> Int {
+  claim gap.start <= result <= gap.end
+  claim every second in gap.start..gap.end { @is_caught(second, gap.end) == (second < result) }
+
+  outage = @last_to_start_before(gap.end) else return gap.start
+  (outage.end else gap.end).clamp(gap.start, gap.end)
 }
 
 fn Downtime.last_to_start_before(self, at: Int) -> Times? {

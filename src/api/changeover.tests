@@ -53,7 +53,7 @@ fn last_hour() -> (Text, Int, Int) {
 // The figures of an hour whose buses leave at :00, at :30 and an hour after that.
 const served_next_day = `"average_wait_seconds":1800.0,"median_wait_seconds":1800,`
   + `"nine_in_ten_wait_seconds":3240,"longest_wait_seconds":3600,`
-  + `"measured_seconds":3600,"unserved_seconds":0}`
+  + `"measured_seconds":3600,"unserved_seconds":0,"outage_seconds":0}`
 
 test "a rider waits through a changeover for the next day's first bus" {
   with_plans([plan([daily()])], () => {

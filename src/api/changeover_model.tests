@@ -120,6 +120,7 @@ fn World.expect_waits(self, query: Str, asked: [Int]) {
       .put("longest_wait_seconds", waits[waits.size - 1])
       .put("measured_seconds", waits.size)
       .put("unserved_seconds", unserved[hour])
+      .put("outage_seconds", 0)
 
     shown.push(figures.finish())
   }

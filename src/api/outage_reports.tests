@@ -1,13 +1,14 @@
 // What outages do to the reports.
 import json
-import server/scenarios { Reply, anonymous }
+import server/scenarios { Reply, anonymous, kill, start }
 import ./campus { departure, dispatcher, new_bus, post_events }
-import ./changeover { hours, plan, with_plans }
+import ./changeover { hours, plan, waits_path, with_plans }
 
 with scenarios
 
 const monday = "2026-12-07"
 const tuesday = "2026-12-08"
+const wednesday = "2026-12-09"
 
 fn with_hours(opens: Str, closes: Str, scene: fn()) {
   with_plans([plan([hours("mon tue wed thu fri sat sun", opens, closes)])], scene)
@@ -29,9 +30,9 @@ fn with_usual_buses(scene: fn()) {
 }
 
 // Returns the reply's status. With no `stops`, it covers every one.
-fn mark(id: Str, start: Str, end: Str?, stops: Str? = none, date: Str = monday) -> Int {
-  var outage = json.object().put("start", "{date}T{start}Z").put("reason", "roadworks")
-  if end is some(at) { outage = outage.put("end", "{date}T{at}Z") }
+fn mark(id: Str, from: Str, to: Str?, stops: Str? = none, date: Str = monday) -> Int {
+  var outage = json.object().put("start", "{date}T{from}Z").put("reason", "roadworks")
+  if to is some(at) { outage = outage.put("end", "{date}T{at}Z") }
   if stops is some(only) { outage = outage.put("stops", only.words().list()) }
   dispatcher().put("/routes/blue/outages/{id}", outage.finish()).status()
 }
@@ -43,9 +44,9 @@ fn caught_gaps() -> List<Text> {
   report = gaps()
   var caught = List<Text>()
   for gap in 0..report.int_at("gaps.size") {
-    (start, end) = (report.text_at("gaps.{gap}.start"), report.text_at("gaps.{gap}.end"))
+    (from, to) = (report.text_at("gaps.{gap}.start"), report.text_at("gaps.{gap}.end"))
     if report.json_at("gaps.{gap}.in_outage") == "true" {
-      caught.push("{start[11..16]}-{end[11..16]}")
+      caught.push("{from[11..16]}-{to[11..16]}")
     }
   }
 
@@ -61,14 +62,14 @@ fn between_buses() -> Text {
 }
 
 test "a gap that's caught is flagged, and left out of the figures between buses" {
-  (start, end) = each(("08:35:00", "10:05:00"), ("08:30:00", "10:10:00"))
+  (from, to) = each(("08:35:00", "10:05:00"), ("08:30:00", "10:10:00"))
   with_usual_buses(() => {
     expect caught_gaps() == [] and between_buses() == "960.0 1425.0 480.0"
-    expect mark("a", start, end) == 201
+    expect mark("a", from, to) == 201
     expect gaps().int_at("gaps.size") == 15
     expect caught_gaps() == ["08:30-10:10"] and between_buses() == "600.0 300.0 300.0"
 
-    expect mark("a", "08:29:59", end) == 200
+    expect mark("a", "08:29:59", to) == 200
     expect caught_gaps() == ["08:20-08:30", "08:30-10:10"]
   })
 }
@@ -104,5 +105,121 @@ test "the figures between buses go by their own gaps, which end when a visit doe
     leave_gym("08:00 08:10 08:11 08:31")
     expect mark("a", "08:10:10", "08:10:20") == 201
     expect caught_gaps() == ["08:10-08:11"] and between_buses() == "1200.0 600.0 600.0"
+  })
+}
+
+fn waits(to: Str = monday) -> Reply { anonymous().get("{waits_path}?from={monday}&to={to}") }
+
+// Each hour's average wait, measured seconds and outage seconds.
+fn by_hour(report: Reply) -> List<Text> {
+  List.filled_by(report.int_at("hours.size"), hour => {
+    ["average_wait", "measured", "outage"]
+      .map(figure => report.json_at("hours.{hour}.{figure}_seconds"))
+      .join(" ")
+  })
+}
+
+// The days that were measured, in an outage and without events.
+fn days(report: Reply) -> (Int, Int, Int) {
+  (
+    report.int_at("days_measured"),
+    report.int_at("days_in_outage"),
+    report.int_at("days_without_events"),
+  )
+}
+
+test "riders whose wait is caught are left out, even if they turned up before the outage" {
+  with_usual_buses(() => {
+    expect by_hour(waits()) == ["2700.0 3600 0", "2400.0 3600 0", "300.0 3600 0", "300.0 3600 0"]
+    expect mark("a", "08:35:00", "10:05:00") == 201
+
+    report = waits()
+    expect days(report) == (1, 0, 0)
+    expect by_hour(report) == ["300.0 1800 1800", "null 0 3600", "286.4 3300 300", "300.0 3600 0"]
+    expect report.json_at("hours.1")
+      == `{"hour":9,"average_wait_seconds":null,"median_wait_seconds":null,`
+        + `"nine_in_ten_wait_seconds":null,"longest_wait_seconds":null,`
+        + `"measured_seconds":0,"unserved_seconds":0,"outage_seconds":3600}`
+
+    expect report.json_at("hours.2")
+      == `{"hour":10,"average_wait_seconds":286.4,"median_wait_seconds":275,`
+        + `"nine_in_ten_wait_seconds":534,"longest_wait_seconds":600,`
+        + `"measured_seconds":3300,"unserved_seconds":0,"outage_seconds":300}`
+  })
+}
+
+test "a wait that only touches an outage isn't caught" {
+  with_usual_buses(() => {
+    expect mark("a", "08:30:00", "10:10:00") == 201
+    expect by_hour(waits()) == ["300.0 1800 1800", "null 0 3600", "300.0 3000 600", "300.0 3600 0"]
+    expect mark("a", "08:29:59", "10:10:00") == 200
+    expect by_hour(waits())[0] == "300.0 1200 2400"
+  })
+}
+
+fn answers() -> Text { waits().body + gaps().body }
+
+fn remove(id: Str) {
+  expect dispatcher().delete("/routes/blue/outages/{id}").status() == 204
+}
+
+test "outages at a stop add up, outlast a restart, and leave no trace once they're removed" {
+  with_usual_buses(() => {
+    with_none = answers()
+    expect mark("whole", "08:35:00", "10:05:00") == 201
+    with_whole = answers()
+    expect with_whole != with_none
+    expect mark("whole", "08:35:00", "10:05:00", "library") == 200 and answers() == with_none
+
+    expect mark("a", "08:35:00", "09:30:00") == 201
+    expect mark("b", "09:00:00", "10:05:00", "gym") == 201 and answers() == with_whole
+    kill()
+    start([])
+    expect answers() == with_whole
+
+    route = anonymous().get("/routes/blue").body
+    expect dispatcher().put("/routes/blue", route).status() == 200 and answers() == with_whole
+    for id in ["a", "b"] { remove(id) }
+    expect answers() == with_none
+  })
+}
+
+test "a day with no riders left is in an outage, unless it has no events" {
+  with_usual_buses(() => {
+    expect mark("a", "11:05:00", none) == 201
+    leave_gym(usual_buses, tuesday)
+
+    report = waits(to: wednesday)
+    expect days(report) == (1, 1, 1)
+    expect by_hour(report)[0] == "2700.0 3600 3600" and by_hour(report)[3] == "null 0 7200"
+  })
+}
+
+test "an outage after a changeover catches the waits that run on into it, and not the day's gap" {
+  with_hours("00:00", "00:00", () => {
+    leave_gym("23:00 23:30")
+    leave_gym("00:30", tuesday)
+    expect mark("a", "00:10:00", "00:20:00", date: tuesday) == 201
+    expect by_hour(waits())[23] == "900.0 1800 1800"
+    expect waits().int_at("hours.23.unserved_seconds") == 0
+    expect caught_gaps() == []
+
+    // A next day that's all in an outage still has events, so the changeover is no closing.
+    expect mark("a", "00:00:00", none, date: tuesday) == 200
+    expect by_hour(waits())[23] == "900.0 1800 1800" and days(waits(to: tuesday)) == (1, 1, 0)
+  })
+}
+
+test "an outage on another route, or while this one is closed, changes nothing" {
+  with_hours("08:00", "12:00", () => {
+    leave_gym("08:30")
+    before = answers()
+    expect mark("early", "07:00:00", "08:00:00") == 201 and mark("late", "12:00:00", none) == 201
+
+    route = anonymous().get("/routes/blue").body
+    always = `{"start":"2026-01-01T00:00:00Z","reason":"roadworks"}`
+    expect dispatcher().put("/routes/blue-2", route).status() == 201
+    expect dispatcher().put("/routes/blue-2/outages/a", always).status() == 201
+    expect answers() == before
   })
 }

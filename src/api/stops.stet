@@ -31,6 +31,7 @@ data WaitsReport is Json {
   from: time.Date,
   to: time.Date,
   days_measured: Int,
+  days_in_outage: Int,
   days_without_events: Int,
   hours: List<TypicalWait>,
 }
@@ -47,13 +48,14 @@ fn show_waits(
     route = route_with_stop(state, route_id, stop)
     period = query.resolve(route, now)
     planned = period.days.filter(day => day.plan.stops.has(stop))
-    measured = planned.filter(day => history.has_events(state, route_id, day))
+    with_events = planned.filter(day => history.has_events(state, route_id, day))
+    downtime = Downtime.at(stop, state.outages_on(route_id))
 
-    var waits = Waits.new()
-    for day in measured {
+    var waits = Waits.new(), days_measured = 0
+    for day in with_events {
       var events = history.events_at(state, route_id, stop, day), next_day: Span? = none
 
-      // A changeover counts as closing, unless the next day would be measured at this stop too.
+      // A changeover counts as closing, unless the next day has this stop and some events.
       if day_after_changeover(route, day, now) is some(next)
           and next.plan.stops.has(stop)
           and history.has_events(state, route_id, next) {
@@ -61,14 +63,16 @@ fn show_waits(
         if history.first_pickup(state, route_id, stop, next) is some(bus) { events.push(bus) }
       }
 
-      waits.add_day(stop, day.span, events, day.clock_hours, next_day)
+      any_remain = waits.add_day(stop, day.span, events, day.clock_hours, next_day, downtime)
+      if any_remain { days_measured += 1 }
     }
 
     WaitsReport {
       from: period.from,
       to: period.to,
-      days_measured: measured.size,
-      days_without_events: planned.size - measured.size,
+      days_measured,
+      days_in_outage: with_events.size - days_measured,
+      days_without_events: planned.size - with_events.size,
       hours: waits.typical(),
     }
   })

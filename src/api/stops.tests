@@ -24,7 +24,7 @@ test "three shuttles together every half hour mean a wait of 15 minutes, and not
     expect anonymous().get(waits_path).json_at("hours.0")
       == `{"hour":8,"average_wait_seconds":900.0,"median_wait_seconds":900,`
         + `"nine_in_ten_wait_seconds":1620,"longest_wait_seconds":1800,`
-        + `"measured_seconds":3600,"unserved_seconds":0}`
+        + `"measured_seconds":3600,"unserved_seconds":0,"outage_seconds":0}`
 
     report = anonymous().get(gaps_path)
     expect report.int_at("gaps.size") == 12
