@@ -1,10 +1,11 @@
 // Compares the hourly waits with those of a rider for every second of four days. Each day may be
-// short or last all night, and may end in a changeover, a break or the present.
+// short or last all night, and may end in a changeover, a break or the present. It may have an
+// outage.
 import json
 import time
 import server/scenarios { anonymous, move_clock }
 import ../spacing { Seconds }
-import ./campus { departure, new_bus, post_events }
+import ./campus { departure, dispatcher, new_bus, post_events }
 import ./changeover { hours, plan, waits_path, with_plans }
 
 with scenarios
@@ -23,12 +24,19 @@ type Mark = Int where 0 <= it <= 8
 type Quirk = usual | suspended | skips_gym
 type Reported = pickup | full_bus | arrival | at_union
 
+table Lasts | seconds: Int {
+  a_second  | 1
+  a_minute  | 60
+  a_day     | 86_400
+}
+
 data Day {
   opens: Gate,
   closes: Gate,
   quirk: Quirk,
   is_chosen: Bool,
   reports: List<(Mark, Reported)>,
+  outage: (Mark, Lasts)?,
 }
 
 fn clock_at(second: Int) -> Text {
@@ -52,8 +60,12 @@ fn Day.events(self, index: Int) -> List<Text> {
   })
 }
 
-// The model keeps the days, and what was reported at each second.
-data World { days: List<Day>, reports: Set<(Int, Reported)>, now: Int }
+// The model keeps the days, what was reported at each second, and the outages' starts and ends.
+data World { days: List<Day>, reports: Set<(Int, Reported)>, outages: List<(Int, Int)>, now: Int }
+
+fn moment(second: Int) -> Moment {
+  (time.parse("{dates[0]}T00:00:00Z") else panic("a time")) + Duration.from_seconds(second)
+}
 
 fn World.opening(self, index: Int) -> Int? {
   day = try @days.get(index)
@@ -72,18 +84,20 @@ fn World.is_planned(self, index: Int) -> Bool {
   @service(index) is not none and @days[index].quirk is :usual
 }
 
-fn World.is_measured(self, index: Int) -> Bool {
+fn World.has_events(self, index: Int) -> Bool {
   (start, end) = @service(index) else return false
   @is_planned(index) and @reports.any(((at, _)) => start <= at <= end and @opening(index + 1) != at)
 }
 
-// For each second of the day, its hour, the wait of someone who turns up then, and whether a bus
-// ends it. Each wait is half a second less than its entry.
-fn World.riders(self, index: Int) -> List<(Int, Int, Bool)> {
-  if not @is_measured(index) { return [] }
-  (start, end) = @service(index) else panic("it's measured")
+// Their wait is half a second less than `wait`.
+data Rider { hour: Int, wait: Int, is_served: Bool, is_caught: Bool }
+
+// Someone for each second of the day.
+fn World.riders(self, index: Int) -> List<Rider> {
+  if not @has_events(index) { return [] }
+  (start, end) = @service(index) else panic("it has events")
   var gives_up = end
-  if @service(index + 1) is some((opens, closes)) and opens == end and @is_measured(index + 1) {
+  if @service(index + 1) is some((opens, closes)) and opens == end and @has_events(index + 1) {
     gives_up = closes
   }
 
@@ -96,39 +110,60 @@ fn World.riders(self, index: Int) -> List<(Int, Int, Bool)> {
   List.filled_by(end - start, since => {
     second = start + since
     boards = pickups.first_where(at => at > second)
-    (second / 3600 % 24, (boards else gives_up) - second, boards is not none)
+    leaves = boards else gives_up
+    Rider {
+      hour: second / 3600 % 24,
+      wait: leaves - second,
+      is_served: boards is not none,
+      is_caught: @outages.any(((from, to)) => second < to and leaves > from),
+    }
   })
 }
 
 fn World.expect_waits(self, query: Str, asked: [Int]) {
-  var by_hour = List.filled(24, List<Int>()), unserved = [0; 24]
-  for (hour, wait, is_served) in asked.flat_map(index => @riders(index)) {
-    by_hour[hour].push(wait)
-    if not is_served { unserved[hour] += 1 }
+  var by_hour = List.filled(24, List<Int>()), unserved = [0; 24], caught = [0; 24], all_caught = 0
+  for index in asked {
+    riders = @riders(index)
+    if @has_events(index) and riders.all(rider => rider.is_caught) { all_caught += 1 }
+    for rider in riders {
+      if rider.is_caught {
+        caught[rider.hour] += 1
+      } else {
+        by_hour[rider.hour].push(rider.wait)
+        if not rider.is_served { unserved[rider.hour] += 1 }
+      }
+    }
   }
 
   var shown = List<Text>()
   for hour, unsorted in by_hour {
-    if unsorted.is_empty() { continue }
+    if unsorted.size + caught[hour] == 0 { continue }
     waits = unsorted.sorted()
-    tenths = waits.sum(wait => 10 * wait - 5).ceil_div(waits.size)
+    tenths = if waits.is_empty() {
+      none
+    } else {
+      some(waits.sum(wait => 10 * wait - 5).ceil_div(waits.size))
+    }
+
     figures = json.object()
       .put("hour", hour)
-      .put("average_wait_seconds", Seconds.units(tenths))
-      .put("median_wait_seconds", waits[waits.size.ceil_div(2) - 1])
-      .put("nine_in_ten_wait_seconds", waits[(9 * waits.size).ceil_div(10) - 1])
-      .put("longest_wait_seconds", waits[waits.size - 1])
+      .put("average_wait_seconds", tenths.map(units => Seconds.units(units)))
+      .put("median_wait_seconds", waits.get(waits.size.ceil_div(2) - 1))
+      .put("nine_in_ten_wait_seconds", waits.get((9 * waits.size).ceil_div(10) - 1))
+      .put("longest_wait_seconds", waits.last())
       .put("measured_seconds", waits.size)
       .put("unserved_seconds", unserved[hour])
-      .put("outage_seconds", 0)
+      .put("outage_seconds", caught[hour])
 
     shown.push(figures.finish())
   }
 
   reply = anonymous().get("{waits_path}?{query}")
-  measured = asked.count(index => @is_measured(index))
-  expect reply.int_at("days_measured") == measured
-  expect reply.int_at("days_without_events") == asked.count(index => @is_planned(index)) - measured
+  with_events = asked.count(index => @has_events(index))
+  expect reply.int_at("days_measured") == with_events - all_caught
+  expect reply.int_at("days_in_outage") == all_caught
+  expect reply.int_at("days_without_events")
+    == asked.count(index => @is_planned(index)) - with_events
   expect reply.json_at("hours") == "[" + shown.join(",") + "]"
 }
 
@@ -137,17 +172,27 @@ test "each hour shows the waits of those who turn up in it, wherever their bus i
   present: Mark,
 ) {
   var plans: List<Text> = [plan([])], events = List<Text>(), reports = Set<(Int, Reported)>()
+  var outages = List<(Int, Int)>()
   for index, day in days {
     plans.push(day.plan(index))
     events.append(day.events(index))
     reports.extend(day.reports.map(((mark, what)) => (index * 86_400 + marks[mark], what)))
+    if day.outage is some((mark, lasts)) {
+      start = index * 86_400 + marks[mark]
+      outages.push((start, start + lasts.seconds))
+    }
   }
 
-  world = World { days: copy days[..], reports, now: 3 * 86_400 + marks[present] }
+  world = World { days: copy days[..], reports, outages, now: 3 * 86_400 + marks[present] }
   with_plans(plans, () => {
     expect post_events(new_bus("b1"), events).status() == 200
-    now = time.parse("{dates[3]}T{clock_at(marks[present])}Z") else panic("a time")
-    move_clock(now - Clock.now())
+    for id, (start, end) in outages {
+      times = json.object().put("start", moment(start)).put("end", moment(end))
+      body = times.put("reason", "roadworks").finish()
+      expect dispatcher().put("/routes/blue/outages/{id}", body).status() == 201
+    }
+
+    move_clock(moment(world.now) - Clock.now())
 
     for index, date in dates { world.expect_waits("from={date}&to={date}", [index]) }
 

@@ -1,5 +1,5 @@
-// Compares the whole server with a plain list of events. This covers what joins the proved parts:
-// reading the store, choosing the days and writing the replies.
+// Compares the whole server with plain lists of events and outages. This covers what joins the
+// proved parts: reading the store, choosing the days and writing the replies.
 import json
 import server/scenarios { anonymous, power_loss, start }
 import ../event { Kind }
@@ -16,7 +16,11 @@ type Either = Int where 0 <= it <= 1
 type SinceOpening = Int where -1 <= it <= day_seconds + 1
 data Report { day: Either, stop: Either, kind: Kind, second: SinceOpening, full: Bool }
 
-type Action = post(Either, List<Report>) | power_cut
+// With no `stop` it covers both, and with no `lasts` it goes on.
+type Lasts = Int where 1 <= it <= 60
+data Outage { day: Either, stop: Either?, second: SinceOpening, lasts: Lasts? }
+
+type Action = post(Either, List<Report>) | mark(Either, Outage) | unmark(Either) | power_cut
 type Actions = List<Action> where it.size <= 8
 
 fn clock_at(second: Int) -> Text {
@@ -28,6 +32,22 @@ fn Report.json(self) -> Text {
   departure(stop_ids[@stop], clock_at(@second), @full, dates[@day]).replace("departure", @kind.name)
 }
 
+fn Outage.json(self) -> Text {
+  var fields = json.object().put("start", moment(@day, @second)).put("reason", "roadworks")
+  if @lasts is some(seconds) { fields = fields.put("end", moment(@day, @second + seconds)) }
+  if @stop is some(stop) { fields = fields.put("stops", stop_ids[stop..stop + 1]) }
+  fields.finish()
+}
+
+// Whether this time at the gym begins before an outage there ends, and ends after it starts.
+fn is_caught(outages: [Outage], day: Int, from: Int, to: Int) -> Bool {
+  outages.any(outage => {
+    start = (outage.day - day) * 86_400 + outage.second
+    is_over = outage.lasts is some(seconds) and start + seconds <= from
+    outage.stop != 1 and not is_over and to > start
+  })
+}
+
 // The seconds when buses left the gym on that day, in order.
 fn departures(saved: [Report], day: Int, full: Bool) -> List<Int> {
   saved
@@ -37,19 +57,22 @@ fn departures(saved: [Report], day: Int, full: Bool) -> List<Int> {
     .sorted()
 }
 
-fn expect_gaps(saved: [Report], day: Int) {
+fn expect_gaps(saved: [Report], outages: [Outage], day: Int) {
   reply = anonymous().get("/routes/blue/stops/gym/gaps?date={dates[day]}")
   expect reply.json_at("full_departures")
     == json.encode(departures(saved, day, full: true).map(second => moment(day, second)))
 
   var gaps = List<Text>(), since = 0
   for index, second in departures(saved, day, full: false) {
-    if index > 0 or second > 0 { gaps.push(gap(day, since, second, ends_with_bus: true)) }
+    if index > 0 or second > 0 {
+      gaps.push(gap(outages, day, since, second, ends_with_bus: true))
+    }
+
     since = second
   }
 
   if since < day_seconds {
-    gaps.push(gap(day, since, day_seconds, ends_with_bus: false))
+    gaps.push(gap(outages, day, since, day_seconds, ends_with_bus: false))
   }
 
   expect reply.json_at("gaps") == "[" + gaps.join(",") + "]"
@@ -57,50 +80,62 @@ fn expect_gaps(saved: [Report], day: Int) {
 
 fn moment(day: Int, second: Int) -> Text { "{dates[day]}T{clock_at(second)}.000Z" }
 
-fn gap(day: Int, from: Int, to: Int, ends_with_bus: Bool) -> Text {
+fn gap(outages: [Outage], day: Int, from: Int, to: Int, ends_with_bus: Bool) -> Text {
   json.object()
     .put("start", moment(day, from))
     .put("end", moment(day, to))
     .put("seconds", to - from)
     .put("ends_with_bus", ends_with_bus)
-    .put("in_outage", false)
+    .put("in_outage", is_caught(outages, day, from, to))
     .finish()
 }
 
-fn expect_waits(saved: [Report]) {
+fn expect_waits(saved: [Report], outages: [Outage]) {
   reply = anonymous().get("/routes/blue/stops/gym/waits?from={dates[0]}&to={dates[1]}")
   in_service = saved.filter(report => 0 <= report.second <= day_seconds)
   days = Set.of(in_service.map(report => report.day))
-  expect reply.int_at("days_measured") == days.size
   expect reply.int_at("days_without_events") == 2 - days.size
   expect reply.int_at("hours.size") == if days.is_empty() { 0 } else { 2 }
 
+  var measured = Set<Int>()
   for hour in 0..reply.int_at("hours.size") {
     var waits = List<Int>(), unserved = 0  // Each wait is half a second less than its entry.
     for day in days {
       with_room = departures(saved, day, full: false)
       for second in 60 * hour..60 * hour + 60 {
         boards = with_room.first_where(at => at > second)
+        if is_caught(outages, day, second, boards else day_seconds) { continue }
+        measured.add(day)
         if boards is none { unserved += 1 }
         waits.push((boards else day_seconds) - second)
       }
     }
 
-    tenths = waits.sum(wait => 10 * wait - 5).ceil_div(waits.size)
     expect reply.int_at("hours.{hour}.hour") == 8 + hour
-    expect reply.json_at("hours.{hour}.average_wait_seconds") == "{tenths / 10}.{tenths % 10}"
+    expect reply.json_at("hours.{hour}.average_wait_seconds") == average(waits)
     expect reply.int_at("hours.{hour}.measured_seconds") == waits.size
     expect reply.int_at("hours.{hour}.unserved_seconds") == unserved
+    expect reply.int_at("hours.{hour}.outage_seconds") == 60 * days.size - waits.size
   }
+
+  expect reply.int_at("days_measured") == measured.size
+  expect reply.int_at("days_in_outage") == days.size - measured.size
 }
 
-test "students see what a plain list of the accepted events gives" (actions: Actions) {
+fn average(waits: [Int]) -> Text {
+  if waits.is_empty() { return "null" }
+  tenths = waits.sum(wait => 10 * wait - 5).ceil_div(waits.size)
+  "{tenths / 10}.{tenths % 10}"
+}
+
+test "students see what plain lists of the accepted events and outages give" (actions: Actions) {
   with_server(() => {
     two_minutes = blue_loop.replace("08:00", "08:59").replace("10:00", "09:01")
     expect dispatcher().put("/routes/blue", two_minutes).status() == 201
     buses = [new_bus("b0"), new_bus("b1")]
 
     var saved = Map<(Int, Report), Report>()  // by bus, and by all but `full`
+    var outages = Map<Int, Outage>()
     for action in actions {
       match action {
         :post(bus, reports) => {
@@ -114,14 +149,23 @@ test "students see what a plain list of the accepted events gives" (actions: Act
           expect receipt.int_at("added") == saved.size - had
           expect receipt.int_at("repeated") == reports.size - (saved.size - had)
         }
+        :mark(id, outage) => {
+          reply = dispatcher().put("/routes/blue/outages/{id}", outage.json())
+          expect reply.status() == if outages.has(id) { 200 } else { 201 }
+          outages[id] = outage
+        }
+        :unmark(id) => {
+          reply = dispatcher().delete("/routes/blue/outages/{id}")
+          expect reply.status() == if outages.swap_remove(id) is none { 404 } else { 204 }
+        }
         :power_cut => {
           power_loss()
           start([])
         }
       }
 
-      expect_waits(saved.values())
-      for day in 0..2 { expect_gaps(saved.values(), day) }
+      expect_waits(saved.values(), outages.values())
+      for day in 0..2 { expect_gaps(saved.values(), outages.values(), day) }
     }
   })
 }
