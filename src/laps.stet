@@ -1,6 +1,7 @@
 // Rebuilds a bus's day from its events: first its visits to stops, and then its laps.
 import ./event { Event, Kind }
 import ./route { Id }
+import ./service_day { Span }
 import ./stays { are_visits_of, position_in, stays_of, summarizes }
 
 // A bus that reports the stop again this soon after leaving it has only reopened its doors.
@@ -231,8 +232,8 @@ fn Visit.includes(self, position: Int, at: Int) -> Bool {
   position == @position and (@is_standing or has_just_left)
 }
 
-// `seconds` runs from leaving the first stop to arriving there again, if both were reported.
-pub data Lap { number: Int, visits: List<Visit>, seconds: Int? }
+// `timed` runs from leaving the first stop to arriving there again, if both were reported.
+pub data Lap { number: Int, visits: List<Visit>, timed: Span? }
 
 pub fn BusDay.laps(self) -> List<Lap> {
   // The laps are the visits, cut where their lap changes. Only a last pull-in is left out.
@@ -257,14 +258,14 @@ pub fn BusDay.laps(self) -> List<Lap> {
     is_final = index > 0 and index + 1 == runs.size
     if is_final and visits is [only] and only.position == 0 and only.departed is none { break }
 
-    seconds = if runs.get(index + 1) is some(next) { lap_seconds(visits[0], next[0]) } else { none }
-    laps.push(Lap { number: visits[0].lap, visits, seconds })
+    timed = if runs.get(index + 1) is some(next) { lap_span(visits[0], next[0]) } else { none }
+    laps.push(Lap { number: visits[0].lap, visits, timed })
   }
 
   laps
 }
 
-fn lap_seconds(start: Visit, finish: Visit) -> Int? {
+fn lap_span(start: Visit, finish: Visit) -> Span? {
   if start.position != 0 or finish.position != 0 { return none }
-  (try finish.arrived) - (try start.departed)
+  Span { start: try start.departed, end: try finish.arrived }
 }

@@ -6,7 +6,7 @@ fn day_of(diary: Str) -> BusDay { bus_days(loop_stops, events_of("b1", diary))[0
 // Each lap's stops, and its time if that's known.
 fn laps_of(diary: Str) -> List<(Text, Int?)> {
   day_of(diary).laps().map(lap => {
-    (lap.visits.map(visit => loop_stops[visit.position][..]).join(""), lap.seconds)
+    (lap.visits.map(visit => loop_stops[visit.position][..]).join(""), lap.timed?.seconds())
   })
 }
 

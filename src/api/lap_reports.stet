@@ -4,6 +4,7 @@ import json { Json }
 import time
 import server/http { Request, Staff }
 import server/verbs { Verbs }
+import ../downtime { Downtime }
 import ../history
 import ../laps { Lap, bus_days }
 import ../route { Id }
@@ -31,12 +32,16 @@ fn show_laps(_: Staff<Text>, request: Request, route_id: Id, query: DateQuery) -
     date = query.resolve(route, now)
     day = service_day(route, date, now) else return LapsReport { date }
     buses = bus_days(day.plan.stops, history.events_on(state, route_id, day))
-    laps = buses.flat_map(driven => driven.laps().map(lap => view(day.plan.stops, driven.bus, lap)))
+    at_first_stop = Downtime.at(day.plan.stops[0], state.outages_on(route_id))
+    laps = buses.flat_map(driven => {
+      driven.laps().map(lap => view(day.plan.stops, driven.bus, lap, at_first_stop))
+    })
+
     LapsReport { date, laps }
   })
 }
 
-fn view(stops: [Id], bus: Str, lap: Lap) -> LapView {
+fn view(stops: [Id], bus: Str, lap: Lap, at_first_stop: Downtime) -> LapView {
   visits = lap.visits.map(visit => VisitView {
     stop: stops[visit.position],
     arrived: visit.arrived.map(at => Moment.from_seconds(at)),
@@ -44,5 +49,7 @@ fn view(stops: [Id], bus: Str, lap: Lap) -> LapView {
     full: visit.full,
   })
 
-  LapView { bus, lap: lap.number, seconds: lap.seconds, visits }
+  is_caught = lap.timed is some(span) and at_first_stop.catches(span)
+  seconds = if is_caught { none } else { lap.timed?.seconds() }
+  LapView { bus, lap: lap.number, seconds, visits }
 }

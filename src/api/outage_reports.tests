@@ -1,7 +1,7 @@
 // What outages do to the reports.
 import json
 import server/scenarios { Reply, anonymous, kill, start }
-import ./campus { departure, dispatcher, new_bus, post_events }
+import ./campus { arrival, departure, dispatcher, new_bus, post_events }
 import ./changeover { hours, plan, waits_path, with_plans }
 
 with scenarios
@@ -221,5 +221,43 @@ test "an outage on another route, or while this one is closed, changes nothing" 
     expect dispatcher().put("/routes/blue-2", route).status() == 201
     expect dispatcher().put("/routes/blue-2/outages/a", always).status() == 201
     expect answers() == before
+  })
+}
+
+// Two buses leave the union ten minutes apart, and reach the library together two hours later.
+fn with_slow_road(scene: fn()) {
+  with_hours("08:00", "12:00", () => {
+    drive("b1", [("union", "08:00"), ("library", "10:00"), ("union", "10:20")])
+    drive("b2", [("union", "08:10"), ("library", "10:01")])
+    scene()
+  })
+}
+
+// The bus leaves the first of these stops, and arrives at the others.
+fn drive(bus: Str, stops: [(Str, Str)]) {
+  events = List.filled_by(stops.size, index => {
+    (stop, at) = stops[index]
+    if index == 0 {
+      departure(stop, "{at}:00", date: monday)
+    } else {
+      arrival(stop, "{at}:00", monday)
+    }
+  })
+
+  expect post_events(new_bus(bus), events).status() == 200
+}
+
+fn laps() -> Reply { dispatcher().get("/routes/blue/laps?date={monday}") }
+
+test "a lap that's caught at the first stop has no time, and keeps its visits" {
+  with_slow_road(() => {
+    before = laps().body
+    expect laps().int_at("laps.0.seconds") == 8400
+    expect mark("a", "08:15:00", "09:55:00", each(none, "union")) == 201
+    expect laps().body == before.replace("8400", "null")
+
+    expect mark("a", "08:15:00", "09:55:00", each("library", "gym")) == 200
+    expect mark("early", "07:00:00", "08:00:00") == 201 and mark("late", "10:20:00", none) == 201
+    expect laps().body == before
   })
 }
