@@ -58,7 +58,7 @@ Outages
 - Each outage catches by itself. So a span of no length, such as the gap between two buses that leave together, is caught strictly inside one, and not where two only touch.
 - A rider who gets no bus is only caught by an outage that starts before their wait is cut off, as at closing or the present.
 - Events in an outage still count for everything else: they end waits, and have their day measured or waited on into.
-- A `between` place is only caught at its `from` and its `to`, and not at the stops between them.
+- A `between` place is only caught at its `from` and its `to`, and not at the stops between them. Its buses entered it where `gap_before` was measured, whether that's arriving at `from` or leaving it.
 
 Limits
 - A route holds 1,000 outages. One more gets 409, though one can still be replaced.

@@ -26,7 +26,8 @@ spec fn Meeting.ends_with(self, leader: Pass, follower: Pass, clump_seconds: Int
     and 0 <= @gap_after <= clump_seconds
 }
 
-// Both buses had just come through its place, and were apart when they entered it.
+// Both buses had just come through its place, and were apart when they entered it. `entered` is
+// the earlier of those two times.
 spec fn Meeting.explains(
   self,
   leader: Pass,
@@ -36,7 +37,7 @@ spec fn Meeting.explains(
   buses: [BusDay],
 ) -> Bool {
   if @place is :first_seen(at) {
-    return @gap_before is none and any kind: Kind {
+    return @gap_before is none and @entered == leader.at and any kind: Kind {
       was_seen(leader, at.stop, kind, stops, buses)
         and was_seen(follower, at.stop, kind, stops, buses)
     }
@@ -51,6 +52,7 @@ spec fn Meeting.explains(
         and @gap_before is some(gap)
         and gap == (leader_in.at - follower_in.at).abs()
         and gap > clump_seconds
+        and @entered == min(leader_in.at, follower_in.at)
     }
   }
 }

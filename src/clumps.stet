@@ -5,9 +5,11 @@
 // another make a *sighting*, and sightings that follow on from each other make a clump.
 import graph { UnionFind }
 import json { Json }
+import ./downtime { Downtimes }
 import ./event { Kind }
 import ./laps { BusDay, Visit, has_no_bus_twice }
 import ./route { Id }
+import ./service_day { Span }
 import ./stays { are_visits_of }
 
 part blame, proofs/clumps
@@ -31,7 +33,11 @@ pub data Meeting {
   follower: Text,
   gap_before: Int?,
   gap_after: Int,
+  entered: Int = 0,  // when the earlier bus entered the place, or was first seen there
+  in_outage: Bool = false,
 }
+
+pub Meeting is Json { skip entered }
 
 pub data Sighting { stop: Text, kind: Kind, at: Moment, buses: List<Text> }
 
@@ -41,6 +47,21 @@ pub data Clump {
   origin: Meeting,
   joins: List<Meeting>,
   sightings: List<Sighting>,
+}
+
+pub fn Clump.flag_outages(edit self, edit downtimes: Downtimes) {
+  @origin.in_outage = @origin.is_caught(edit downtimes)
+  for edit join in @joins { join.in_outage = join.is_caught(edit downtimes) }
+}
+
+fn Meeting.is_caught(self, edit downtimes: Downtimes) -> Bool {
+  span = Span { start: @entered, end: @at.seconds() }
+  match @place {
+    :stop(at) | :first_seen(at) => downtimes.catches(at.stop, span)
+    :stretch(road) | :between(road) => {
+      downtimes.catches(road.from, span) or downtimes.catches(road.to, span)
+    }
+  }
 }
 
 // A bus going by a point. `step` counts points along its way, and goes on from lap to lap.
@@ -307,6 +328,10 @@ fn Traffic.meeting(self, leader: Size, follower: Size) -> Meeting {
     follower: pass.bus,
     gap_before: apart.map(((a, b)) => @gap(a, b)),
     gap_after: @gap(leader, follower),
+    entered: match apart {
+      some((a, b)) => min(@passes[a].at, @passes[b].at)
+      none => @passes[leader].at
+    },
   }
 
   prove meeting.is_fair(@stops, @clump_seconds, @buses) by {

@@ -3,6 +3,7 @@ import ./diary { events_of, loop_stops }
 import ./driving { Leg }
 import ./event { Event }
 import ./laps { bus_days }
+import ./outage { Outage }
 
 // The buses are named 1, 2 and so on.
 fn all_events(diaries: [Text]) -> List<Event> {
@@ -38,6 +39,7 @@ test "a clump is traced to the stop where the leader was held up" {
     follower: "2",
     gap_before: 300,
     gap_after: 60,
+    entered: 300,
   }
 
   expect clump.sightings.map(seen => "{seen.kind} {seen.stop}")
@@ -113,6 +115,32 @@ test "a bus that's standing at a stop again hasn't left with another" {
   expect origins(["b:0-120 b:140-", "b:100-150"]) == []
 }
 
+// Whether the one clump's origin is caught by an outage at the stop.
+fn is_flagged(diaries: [Text], stop: Str, start: Int, end: Int) -> Bool {
+  outage = Outage { start, end, stops: [stop], reason: "roadworks" }
+  var clumps = clumps_of(diaries), downtimes = Downtimes.new([Frozen.of(outage)])
+  expect clumps.size == 1
+  clumps[0].flag_outages(edit downtimes)
+  clumps[0].origin.in_outage
+}
+
+test "a meeting is caught at the stops that it names, from when its first bus entered the place" {
+  for (first, second, named, entered, met) in [
+    ("a:-0 b:300-560", "a:-300 b:600-620", "b", 300, 620),
+    ("a:-10 b:590-", "a:-300 b:600-", "ab", 10, 600),
+    ("a:-300 b:590-", "a:-10 b:600-", "ab", 10, 600),
+    ("a:-10 b:300-560 c:860-", "a:-300 c:900-", "ac", 10, 900),
+    ("a:-0 b:300-310", "b:-320", "b", 310, 320),
+  ] {
+    diaries: List<Text> = [first, second]
+    for stop in loop_stops {
+      expect is_flagged(diaries, stop, 0, entered + 1) == named.contains(stop)
+      expect is_flagged(diaries, stop, met - 1, 9999) == named.contains(stop)
+      expect not is_flagged(diaries, stop, 0, entered) and not is_flagged(diaries, stop, met, 9999)
+    }
+  }
+}
+
 // Drives a bus from point to point, and writes down the points that it reports.
 fn drive(start: Int, legs: [(Int, Bool)]) -> Text {
   var diary = "", clock = start
@@ -186,11 +214,13 @@ fn name_of(point: Int) -> (Text, Kind) { (loop_stops[point / 2 % 4], Kind.all[po
 // The one way to describe two buses that have just come together.
 fn fair_meeting(seen: [Seen], leader: Seen, follower: Seen) -> Meeting {
   var place: Place = :first_seen(AtStop { stop: follower.event.stop }), gap_before: Int? = none
+  var entered = leader.event.at
   for back in 1..=8 {
     first = earlier(seen, leader, back) else continue
     second = earlier(seen, follower, back) else continue
     road = Stretch { from: second.stop, to: follower.event.stop }
     gap_before = (first.at - second.at).abs()
+    entered = min(first.at, second.at)
     place = match back {
       1 if road.from == road.to => at_stop(road.to)
       1 => :stretch(road)
@@ -207,6 +237,7 @@ fn fair_meeting(seen: [Seen], leader: Seen, follower: Seen) -> Meeting {
     follower: follower.event.bus,
     gap_before,
     gap_after: follower.event.at - leader.event.at,
+    entered,
   }
 }
 

@@ -42,12 +42,17 @@ spec fn any_catch(times: [Times], start: Int, end: Int) -> Bool {
   }
 }
 
-pub fn Downtime.at(stop: Str, outages: [Frozen<Outage>]) -> Downtime {
-  claim every start: Int {
+// Whether it catches just the spans that the outages catch at this stop.
+spec fn Downtime.follows(self, stop: Str, outages: [Frozen<Outage>]) -> Bool {
+  every start: Int {
     every end: Int {
-      result.is_caught(start, end) == is_caught_at(stop, start, end, outages)
+      @is_caught(start, end) == is_caught_at(stop, start, end, outages)
     }
   }
+}
+
+pub fn Downtime.at(stop: Str, outages: [Frozen<Outage>]) -> Downtime {
+  claim result.follows(stop, outages)
 
   covering = outages
     .filter(outage => covers(outage, stop))
@@ -91,4 +96,19 @@ pub fn Downtime.caught_until(self, gap: Span) -> Int {
 
 fn Downtime.last_to_start_before(self, at: Int) -> Times? {
   @times.get(@times.partition_point(outage => outage.start < at) - 1)
+}
+
+// A route's downtime at each stop, which is worked out when it's first needed.
+pub type Downtimes { pub readonly outages: List<Frozen<Outage>>, by_stop: Map<Text, Downtime> }
+  claim every stop, downtime in @by_stop { downtime.follows(stop, @outages) }
+
+pub fn Downtimes.new(take outages: List<Frozen<Outage>>) -> Downtimes {
+  Downtimes { outages, by_stop: Map() }
+}
+
+pub fn Downtimes.catches(edit self, stop: Str, span: Span) -> Bool {
+  claim result == is_caught_at(stop, span.start, span.end, @outages)
+
+  if not @by_stop.has(stop) { @by_stop[stop] = Downtime.at(stop, @outages) }
+  @by_stop[stop].catches(span)
 }

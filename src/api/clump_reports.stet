@@ -5,6 +5,7 @@ import time
 import server/http { Request, Staff }
 import server/verbs { Verbs }
 import ../clumps { Clump, find_clumps }
+import ../downtime { Downtimes }
 import ../history
 import ../hotspots { Hotspot, Hotspots }
 import ../laps { bus_days }
@@ -18,9 +19,16 @@ pub fn add_routes(edit router: http.Router<Text>) {
   router.read("GET /routes/:route_id/hotspots", show_hotspots)
 }
 
-fn clumps_on(state: State, route_id: Str, day: ServiceDay) -> List<Clump> {
+fn clumps_on(
+  state: State,
+  route_id: Str,
+  day: ServiceDay,
+  edit downtimes: Downtimes,
+) -> List<Clump> {
   buses = bus_days(day.plan.stops, history.events_on(state, route_id, day))
-  find_clumps(day.plan.stops, day.plan.clump_seconds, buses)
+  var clumps = find_clumps(day.plan.stops, day.plan.clump_seconds, buses)
+  for edit clump in clumps { clump.flag_outages(edit downtimes) }
+  clumps
 }
 
 data ClumpsReport is Json { date: time.Date, clumps: List<Clump> = [] }
@@ -31,7 +39,8 @@ fn show_clumps(_: Staff<Text>, request: Request, route_id: Id, query: DateQuery)
     route = error.found(state.routes.get(route_id))
     date = query.resolve(route, now)
     day = service_day(route, date, now) else return ClumpsReport { date }
-    ClumpsReport { date, clumps: clumps_on(state, route_id, day) }
+    var downtimes = Downtimes.new(state.outages_on(route_id))
+    ClumpsReport { date, clumps: clumps_on(state, route_id, day, edit downtimes) }
   })
 }
 
@@ -46,9 +55,9 @@ fn show_hotspots(
   now = Clock.now()
   database.read(request, state => {
     period = query.resolve(error.found(state.routes.get(route_id)), now)
-    var hotspots = Hotspots.new()
+    var hotspots = Hotspots.new(), downtimes = Downtimes.new(state.outages_on(route_id))
     for day in period.days {
-      for clump in clumps_on(state, route_id, day) { hotspots.add(clump) }
+      for clump in clumps_on(state, route_id, day, edit downtimes) { hotspots.add(clump) }
     }
 
     HotspotsReport { from: period.from, to: period.to, hotspots: hotspots.worst_first() }

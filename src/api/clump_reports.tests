@@ -23,7 +23,8 @@ test "a dispatcher follows a clump back to its stop, by the plan's own limit" {
     expect dispatcher().get("/routes/blue/clumps").json_at("clumps")
       == `[{"buses":["b1","b2"],"origin":{"place":{"kind":"stop","stop":"library"},`
         + `"at":"2027-03-01T08:16:00.000Z","leader":"b1","follower":"b2",`
-        + `"gap_before":600,"gap_after":60},"joins":[],"sightings":[{"stop":"library",`
+        + `"gap_before":600,"gap_after":60,"in_outage":false},`
+        + `"joins":[],"sightings":[{"stop":"library",`
         + `"kind":"departure","at":"2027-03-01T08:15:00.000Z","buses":["b1","b2"]}]}]`
 
     stricter = blue_loop.replace(`"stops"`, `"clump_seconds":59,"stops"`)

@@ -261,3 +261,38 @@ test "a lap that's caught at the first stop has no time, and keeps its visits" {
     expect laps().body == before
   })
 }
+
+fn clumps() -> Reply { dispatcher().get("/routes/blue/clumps?date={monday}") }
+
+fn hotspots() -> Text {
+  dispatcher().get("/routes/blue/hotspots?from={monday}&to={monday}").json_at("hotspots")
+}
+
+const slow_road = `[{"place":{"kind":"stretch","from":"union","to":"library"},`
+
+test "a clump whose origin is caught is still listed, and makes no hotspot" {
+  with_slow_road(() => {
+    before = clumps().body
+    expect clumps().json_at("clumps.0.origin.in_outage") == "false"
+    expect hotspots() == slow_road + `"clumps_formed":1,"joins":0}]`
+
+    expect mark("a", "08:15:00", "09:55:00", each(none, "union", "library")) == 201
+    expect clumps().body == before.replace(`"in_outage":false`, `"in_outage":true`)
+    expect hotspots() == "[]"
+
+    if each(false, true) { remove("a") } else { _ = mark("a", "08:15:00", "09:55:00", "gym") }
+    expect clumps().body == before and hotspots() == slow_road + `"clumps_formed":1,"joins":0}]`
+  })
+}
+
+test "hotspots still count the meetings of a clump that aren't caught" {
+  with_slow_road(() => {
+    drive("b3", [("union", "08:20"), ("library", "10:02")])
+    expect mark("a", "08:05:00", "08:10:00") == 201
+    expect hotspots() == slow_road + `"clumps_formed":0,"joins":1}]`
+
+    expect mark("a", "10:01:00", none) == 200
+    expect clumps().json_at("clumps.0.joins.0.in_outage") == "true"
+    expect hotspots() == slow_road + `"clumps_formed":1,"joins":0}]`
+  })
+}

@@ -137,7 +137,7 @@ test "a clump that forms while the doors are open again is blamed on that stop" 
     expect clumps.int_at("clumps.size") == 1
     expect clumps.json_at("clumps.0.origin")
       == `{"place":{"kind":"stop","stop":"library"},"at":"2027-01-04T08:07:50.000Z",`
-        + `"leader":"b1","follower":"b2","gap_before":150,"gap_after":50}`
+        + `"leader":"b1","follower":"b2","gap_before":150,"gap_after":50,"in_outage":false}`
 
     expect dispatcher().get("/routes/blue/hotspots?to={date}").json_at("hotspots")
       == `[{"place":{"kind":"stop","stop":"library"},"clumps_formed":1,"joins":0}]`
