@@ -1,8 +1,10 @@
 #!/usr/bin/env python3
 """Fills routes to their daily quota, kills the built server, and reads every report back.
+Then it does the same with as many outages as a route holds.
 
 The argument is how many days to fill, which is 2 unless it's given.
 """
+import bisect
 import json
 import os
 import subprocess
@@ -103,5 +105,54 @@ def read_back():
         assert spot["clumps_formed"] == DAYS
 
 
-run_then_kill(fill)
-run_then_kill(read_back)
+# The day and the second of each outage. Only the first is early enough to catch a clump's origin.
+OUTAGES = [(0, 30)] + [(n % DAYS, 1000 + 71 * n) for n in range(1, 1000)]
+
+
+def mark_outages():
+    for route, stop_count in STOP_COUNTS.items():
+        for number, (day, second) in enumerate(OUTAGES):
+            start = FIRST + timedelta(days=day, seconds=second)
+            body = {
+                "start": start.isoformat(),
+                "end": (start + timedelta(seconds=1)).isoformat(),
+                "stops": [f"s{stop}" for stop in range(stop_count)],
+                "reason": "x" * 200,
+            }
+            call("PUT", f"/routes/{route}/outages/{number}", body, status=201)
+        assert call("PUT", f"/routes/{route}/outages/more", body, status=409)["error"] == "outage_quota"
+
+
+def caught_seconds(gaps):
+    """For each day and gap with an outage, how long riders turned up in it before the last ended."""
+    starts = [0]
+    for gap in gaps:
+        starts.append(starts[-1] + gap["seconds"])
+    caught = {}
+    for day, second in OUTAGES:
+        index = bisect.bisect_right(starts, second) - 1
+        caught[day, index] = second + 1 - starts[index]
+    return caught
+
+
+def read_with_outages():
+    day = f"date={FIRST.date()}"
+    period = f"from={FIRST.date()}&to={FIRST.date() + timedelta(days=DAYS - 1)}"
+    for route in STOP_COUNTS:
+        assert len(report(f"/routes/{route}/outages")["outages"]) == 1000
+        gaps = report(f"/routes/{route}/stops/s1/gaps?{day}", token=None)["gaps"]
+        caught = caught_seconds(gaps)  # Every day has the same gaps.
+        flagged = [index for index, gap in enumerate(gaps) if gap["in_outage"]]
+        assert flagged == [index for on_day, index in caught if on_day == 0]
+        hours = report(f"/routes/{route}/stops/s1/waits?{period}", token=None)["hours"]
+        assert [hour["measured_seconds"] + hour["outage_seconds"] for hour in hours] == [3600 * DAYS] * 24
+        assert sum(hour["outage_seconds"] for hour in hours) == sum(caught.values())
+        assert report(f"/routes/{route}/laps?{day}")["laps"][0]["seconds"] is None
+        [clump] = report(f"/routes/{route}/clumps?{day}")["clumps"]
+        assert clump["origin"]["in_outage"]
+        hotspots = report(f"/routes/{route}/hotspots?{period}")["hotspots"]
+        assert sum(spot["clumps_formed"] for spot in hotspots) == DAYS - 1
+
+
+for work in [fill, read_back, mark_outages, read_with_outages]:
+    run_then_kill(work)
