@@ -190,10 +190,15 @@ pub fn Waits.add_day(
           + riders_of_hour(hour, clock_hours[..done], stop, service, events, downtime)
     }
 
+    invariant any_remain == any earlier in clock_hours[..done] {
+      riders_during(earlier.span, stop, service, events, downtime).any(rider => not rider.is_caught)
+    }
+
     groups = groups_during(part.span, gaps, downtime)
     prove members_of(groups) == riders_during(part.span, stop, service, events, downtime)
     prove members_of(@by_hour[part.hour] + groups)
       == members_of(@by_hour[part.hour]) + members_of(groups)
+    proof caught_by_group(groups)
     if groups.any(group => not group.are_caught) { any_remain = true }
     @by_hour[part.hour].append(groups)
   }
@@ -312,7 +317,9 @@ pub fn Waits.typical(self) -> List<TypicalWait> {
 
 fn summarize(hour: time.Hour, everyone: [Riders]) -> TypicalWait {
   claim result.hour == hour and result.describes(members_of(everyone))
+  claim result.measured_seconds + result.outage_seconds == members_of(everyone).size
 
+  proof caught_by_group(everyone)
   outage_seconds = everyone.sum(group => if group.are_caught { group.seconds() } else { 0 })
   riders = everyone.filter(group => not group.are_caught)
   if riders.is_empty() { return TypicalWait { hour, outage_seconds } }

@@ -26,6 +26,24 @@ proof fn totals_by_group(groups: [Riders]) {
   }
 }
 
+proof fn caught_by_group(groups: [Riders]) {
+  claim members_of(groups).filter(rider => not rider.is_caught)
+    == members_of(groups.filter(group => not group.are_caught))
+  claim members_of(groups).count(rider => rider.is_caught)
+    == groups.sum(group => if group.are_caught { group.seconds() } else { 0 })
+  claim members_of(groups).any(rider => not rider.is_caught)
+    == groups.any(group => not group.are_caught)
+
+  if groups.last() is some(last) {
+    caught_by_group(groups[..groups.size - 1])
+    prove last.members()[0].is_caught == last.are_caught
+    prove last.members().filter(rider => not rider.is_caught)
+      == if last.are_caught { [] } else { last.members() }
+    prove last.members().count(rider => rider.is_caught)
+      == if last.are_caught { last.seconds() } else { 0 }
+  }
+}
+
 proof fn done_in_group(wait: Int, group: Riders, count: Int) {
   require 0 <= count <= group.longest_wait - group.shortest_wait
   decreases count
