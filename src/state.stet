@@ -66,6 +66,13 @@ pub State is saved_state.Stored {
     )
 
     proved require kept_outages
+
+    // Reports are worked out on each read, so with this, removing an outage undoes all that it did.
+    rest_stands = after.routes.all_changes(before.routes, (_, _, _) => false)
+      and after.events.all_changes(before.events, (_, _, _) => false)
+
+    kept_apart = tx.keeps_rule("an outage changes no route or event", outages_stand or rest_stands)
+    proved require kept_apart
   }
 
   // A key may be revoked while a request that signed in with it is still running.
