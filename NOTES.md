@@ -57,7 +57,7 @@ Outages
 - Its stops are checked when it's put, and shown in the order given. It keeps a stop that the route later loses.
 - Each outage catches by itself. So a span of no length, such as the gap between two buses that leave together, is caught strictly inside one, and not where two only touch.
 - A rider who gets no bus is only caught by an outage that starts before their wait is cut off, as at closing or the present.
-- Events in an outage still count for everything else: they end waits, and have their day measured or waited on into.
+- Events in an outage still count for everything else: they end waits, and keep their day out of `days_without_events`. So a wait runs on through a changeover even into a day that's all in an outage.
 - A `between` place is only caught at its `from` and its `to`, and not at the stops between them. Its buses entered it where `gap_before` was measured, whether that's arriving at `from` or leaving it.
 
 Limits
