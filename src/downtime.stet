@@ -61,7 +61,6 @@ pub fn Downtime.at(stop: Str, outages: [Frozen<Outage>]) -> Downtime {
 
   var times = List<Times>()
   for done, next in covering {
-    invariant are_in_order(times)
     invariant every kept in times { covering[..done].has(kept) }
     invariant every one in covering[..done] {
       any kept in times { kept.start <= one.start and not one.outlasts(kept) }

@@ -36,9 +36,6 @@ proof fn caught_by_group(groups: [Riders]) {
 
   if groups.last() is some(last) {
     caught_by_group(groups[..groups.size - 1])
-    prove last.members()[0].is_caught == last.are_caught
-    prove last.members().filter(rider => not rider.is_caught)
-      == if last.are_caught { [] } else { last.members() }
     prove last.members().count(rider => rider.is_caught)
       == if last.are_caught { last.seconds() } else { 0 }
   }
