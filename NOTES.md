@@ -1,7 +1,7 @@
 # Notes
 
 ## Open questions
-None.
+- Should dispatchers be able to clear away a route that has events? The ticket for removing routes makes no exception, but nobody could read that route's events afterward, which breaks rule 6. So for now it's refused, and a mistyped route that a bus has posted to stays in the students' list. Hiding such a route from the list would keep the rule.
 
 ## Rules that must always hold
 1. Bunched buses never score as well as the same buses evenly spaced, though very slight bunching may tie in students' rounded averages. With outages, this is about the gaps that remain.
@@ -10,12 +10,13 @@ None.
 4. The wait shown for an hour is the one I'd have by turning up at a random moment in that hour, even if my bus comes after a changeover, unless an outage catches my wait.
 5. A clump is only blamed on a stop or a stretch that its buses entered apart and left together.
 6. An event that was accepted is never lost, and posting it late or twice changes nothing.
-7. Only a bus can post its events, and only dispatchers can change routes, issue keys or follow buses.
+7. Only a bus can post its events, and only dispatchers can change or remove routes, issue keys or follow buses.
 8. Reopening the doors within a minute never adds a lap.
 9. One visit to a stop is one bus in `between_buses`, however often its doors open.
 10. An outage only leaves riders out: exactly those whose wait it catches. It changes nobody else's wait, and an hour's measured and outage seconds add up to what's measured without outages.
 11. Removing an outage gives the very answers I'd have had if I'd never marked it.
 12. Only dispatchers can change outages, or read their ids and reasons.
+13. Removing a route changes no answer about any other route.
 
 ## Other rules
 Waits
@@ -36,7 +37,11 @@ Events
 - An event is refused if it's over five minutes in the future, before the route's first plan, or at a stop that no plan has.
 - An event outside the service day, or at a stop that isn't in that day's plan, is kept, but no report uses it unless the plan is corrected. So a lap is cut off at closing.
 - An event in the second that one day closes and the next opens is in the gaps, laps and clumps of both.
-- Events are kept for good, even once their bus's key is revoked. A route can't be deleted.
+- Events are kept for good, even once their bus's key is revoked.
+
+Removing a route
+- A route that has any event can't be removed, and gets 409 with the code `route_has_events`. That includes an event that no report uses.
+- A route's outages go with it, and its id is then as if it had never been put.
 
 Laps and clumps
 - A route is a loop that has each stop once. A stop that's served in both directions needs two ids.
