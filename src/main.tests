@@ -40,6 +40,7 @@ fn set_up_bus(name: Str) -> Customer {
     staff_only: [
       "/buses/*",
       "PUT /routes/:route_id",
+      "DELETE /routes/:route_id",
       "/routes/:route_id/outages/*",
       "/routes/:route_id/laps",
       "/routes/:route_id/clumps",
@@ -71,6 +72,7 @@ test "only a dispatcher can tell which bus made a trip" {
     )
 
     expect post_events(other, trip).int_at("added") == 2
+    for outsider in [other, anonymous()] { _ = outsider.delete("/routes/blue") }
     worlds.also_get([
       "/routes/blue/laps", "/routes/blue/stops/gym/waits", "/routes/blue/stops/gym/gaps",
     ])
@@ -99,6 +101,7 @@ test "only a dispatcher can tell an outage's id or reason" {
       () => mark_outage("road", "roadworks"),
     )
 
+    for outsider in [bus, anonymous()] { _ = outsider.delete("/routes/blue") }
     worlds.also_get(["/routes/blue/stops/gym/waits", "/routes/blue/stops/gym/gaps"])
   })
 }

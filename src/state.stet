@@ -68,7 +68,12 @@ pub State is saved_state.Stored {
     proved require kept_outages
 
     // Reports are worked out on each read, so with this, removing an outage undoes all that it did.
-    rest_stands = after.routes.all_changes(before.routes, (_, _, _) => false)
+    // The one exception is that outages go with a route that's removed.
+    go_with_route = after.outages.all_changes(before.outages, ((route_id, _), _, new_row) => {
+      new_row is none and before.routes.has(route_id) and not after.routes.has(route_id)
+    })
+
+    rest_stands = (go_with_route or after.routes.all_changes(before.routes, (_, _, _) => false))
       and after.events.all_changes(before.events, (_, _, _) => false)
 
     kept_apart = tx.keeps_rule("an outage changes no route or event", outages_stand or rest_stands)

@@ -5,7 +5,7 @@ import server/http { Anyone, Request, Response, Staff }
 import server/verbs { Verbs }
 import ../access { check_dispatcher }
 import ../route { Id, Route }
-import ../state { database }
+import ../state { State, database }
 
 pub fn add_routes(edit router: http.Router<Text>) {
   router.read("GET /routes", list)
@@ -13,6 +13,7 @@ pub fn add_routes(edit router: http.Router<Text>) {
 
   // allow(mass-assignment): a dispatcher decides every field of a route.
   router.write("PUT /routes/:route_id", save)
+  router.write("DELETE /routes/:route_id", delete)
 }
 
 data Listed { id: Text, name: Text }
@@ -37,4 +38,24 @@ fn save(dispatcher: Staff<Text>, request: Request, route_id: Id, route: Route) -
     state.routes.put(route_id, route)
     http.json_of(if is_new { 201 } else { 200 }, route)
   })
+}
+
+fn delete(dispatcher: Staff<Text>, request: Request, route_id: Id) -> Response {
+  database.write(request, dispatcher, (state, tx) => {
+    check_dispatcher(tx)
+    remove_route(edit state, route_id)
+    http.empty(204)
+  })
+}
+
+fn remove_route(edit state: State, route_id: Str) {
+  if not state.routes.has(route_id) { fail error.not_found() }
+
+  // Events are only read through their route, so they'd be lost even if their rows stayed.
+  if state.events.count_under(route_id) > 0 {
+    fail error.conflict("The route has events, which are kept for good.", code: "route_has_events")
+  }
+
+  state.routes.remove(route_id)
+  _ = state.outages.remove_range(:under(route_id))
 }

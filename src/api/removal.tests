@@ -1,0 +1,176 @@
+// Removing a route.
+import json
+import server/scenarios { Reply, TestClient, anonymous, kill, power_loss, start }
+import ./campus { arrival, departure, dispatcher, new_bus, post_events, with_server }
+import ./changeover { hours, plan }
+
+with scenarios
+
+const monday = "2026-12-07"
+
+fn put_route(id: Str, stops: Str = "union library gym") -> Reply {
+  daily = plan([hours("mon tue wed thu fri sat sun", "08:00", "09:00")], stops: stops)
+  dispatcher().put("/routes/{id}", `{"name":"Blue","time_zone":"UTC","plans":[` + daily + "]}")
+}
+
+// Each id begins with the one before, so their rows are next to each other in the store.
+const route_ids: List<Text> = ["blu", "blue", "blue2"]
+
+// The scene is given the bus b1, which has only posted to "blue".
+fn with_three_routes(scene: fn(TestClient)) {
+  with_server(() => {
+    for id in route_ids { expect put_route(id).status() == 201 }
+    bus = new_bus("b1")
+    expect post_events(bus, [leaves_gym("08:20"), leaves_gym("09:00")]).status() == 200
+    scene(bus)
+  })
+}
+
+fn leaves_gym(at: Str) -> Text { departure("gym", "{at}:00", date: monday) }
+
+fn post_to(id: Str, bus: TestClient, events: [Text]) -> Reply {
+  bus.post("/routes/{id}/events", `{"events":[` + events.join(",") + "]}")
+}
+
+fn remove(id: Str) -> Reply { dispatcher().delete("/routes/{id}") }
+
+fn mark(id: Str, outage: Str = "roadworks") -> Reply {
+  body = json.object()
+    .put("start", "{monday}T08:45:00Z")
+    .put("end", "{monday}T09:00:00Z")
+    .put("reason", "roadworks")
+
+  dispatcher().put("/routes/{id}/outages/{outage}", body.finish())
+}
+
+fn listed() -> List<Text> {
+  reply = anonymous().get("/routes")
+  List.filled_by(reply.int_at("routes.size"), index => reply.text_at("routes.{index}.id"))
+}
+
+fn waits(id: Str) -> Reply {
+  anonymous().get("/routes/{id}/stops/gym/waits?from={monday}&to={monday}")
+}
+
+fn outages(id: Str) -> Reply { dispatcher().get("/routes/{id}/outages") }
+
+// The status and the body of everything that can be read about a route.
+fn answers(id: Str) -> List<(Int, Text)> {
+  paths = ["", "/outages", "/stops/gym/waits", "/stops/gym/gaps", "/laps", "/clumps", "/hotspots"]
+  paths.map(path => {
+    reply = dispatcher().get("/routes/{id}{path}?date={monday}&from={monday}&to={monday}")
+    (reply.status(), reply.body)
+  })
+}
+
+test "a removed route is like one that was never put, also after a restart" {
+  with_three_routes(_ => {
+    expect mark("blu").status() == 201
+    expect answers("blu").all(((status, _)) => status == 200)
+    reply = remove("blu")
+    expect reply.status() == 204 and reply.body == ""
+
+    for _ in 0..2 {
+      expect listed() == ["blue", "blue2"]
+      expect answers("blu").all(((status, _)) => status == 404)
+      expect answers("blu") == answers("green")
+      expect mark("blu").status() == 404
+      expect dispatcher().delete("/routes/blu/outages/roadworks").status() == 404
+      power_loss()
+      start([])
+    }
+  })
+}
+
+test "a route that's unknown or already removed isn't found" {
+  with_three_routes(_ => {
+    expect remove("blu").status() == 204
+    for id in ["blu", "green", "Not-An-Id"] { expect remove(id).status() == 404 }
+  })
+}
+
+test "only a dispatcher can remove a route" {
+  with_three_routes(bus => {
+    for id in ["blu", "blue", "green"] {
+      expect anonymous().delete("/routes/{id}").status() == 401
+      expect bus.delete("/routes/{id}").status() == 403
+    }
+
+    expect listed() == route_ids
+  })
+}
+
+test "other routes keep their outages and answers, and buses their keys" {
+  with_three_routes(bus => {
+    expect waits("blue").json_at("hours.0.average_wait_seconds") == "1000.0"
+    for id in route_ids { expect mark(id).status() == 201 }
+    expect waits("blue").json_at("hours.0.average_wait_seconds") == "600.0"
+    expect waits("blue").int_at("hours.0.measured_seconds") == 1200
+    expect waits("blue").int_at("hours.0.outage_seconds") == 2400
+
+    before = answers("blue")
+    expect remove("blu").status() == 204 and remove("blue2").status() == 204
+    expect outages("blue").text_at("outages.0.id") == "roadworks"
+    expect answers("blue") == before
+
+    expect post_events(bus, [leaves_gym("08:10")]).status() == 200
+    expect waits("blue").json_at("hours.0.average_wait_seconds") == "300.0"
+  })
+}
+
+test "a route that's put under a freed id has none of the old one's 1,000 outages" {
+  set_time_limit(120s)
+  with_three_routes(_ => {
+    for id in 0..1000 { expect mark("blu", "{id}").status() == 201 }
+    expect remove("blu").status() == 204
+    expect put_route("blu", "dorms arts").status() == 201
+
+    for _ in 0..2 {
+      expect anonymous().get("/routes/blu").json_at("plans.0.stops") == `["dorms","arts"]`
+      expect outages("blu").json_at("outages") == "[]"
+      kill()
+      start([])
+    }
+
+    expect mark("blu", "500").status() == 201
+  })
+}
+
+test "an event for a removed route is refused, and isn't there when it's put again" {
+  with_three_routes(bus => {
+    expect remove("blu").status() == 204
+    expect post_to("blu", bus, [leaves_gym("08:20")]).status() == 404
+    expect put_route("blu").status() == 201
+    report = waits("blu")
+    expect report.json_at("hours") == "[]"
+    expect report.int_at("days_measured") == 0 and report.int_at("days_without_events") == 1
+  })
+}
+
+test "a route that has events isn't removed, and nor are its outages" {
+  with_three_routes(_ => {
+    expect mark("blue").status() == 201
+    before = answers("blue")
+    reply = remove("blue")
+    expect reply.status() == 409 and reply.text_at("error") == "route_has_events"
+    expect listed() == route_ids and answers("blue") == before
+  })
+}
+
+test "an event that no report uses still keeps its route" {
+  with_three_routes(bus => {
+    expect post_to("blu", bus, [arrival("gym", "03:00:00", monday)]).status() == 200
+    expect put_route("blu", "dorms arts").status() == 200
+    expect dispatcher().delete("/buses/b1/key").status() == 204
+    expect remove("blu").status() == 409
+  })
+}
+
+test "a batch that's empty or refused doesn't keep a route" {
+  with_three_routes(bus => {
+    expect post_to("blu", bus, []).status() == 200
+    one_is_bad = [leaves_gym("08:20"), arrival("moon", "08:30:00", monday)]
+    expect post_to("blu", bus, one_is_bad).status() == 400
+    expect remove("blu").status() == 204
+  })
+}
