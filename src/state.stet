@@ -78,6 +78,21 @@ pub State is saved_state.Stored {
 
     kept_apart = tx.keeps_rule("an outage changes no route or event", outages_stand or rest_stands)
     proved require kept_apart
+
+    // An event whose route is gone can't be read, so it's as lost as one that's removed.
+    none_stranded = after.routes.all_changes(before.routes, (route_id, _, new_row) => {
+      new_row is not none or after.events.count_under(route_id) == 0
+    })
+
+    kept_readable = tx.keeps_rule("a route that has events is never removed", none_stranded)
+    proved require kept_readable
+
+    removed_alone = after.routes.all_changes(before.routes, (route_id, _, new_row) => {
+      new_row is not none or changes_only_route(before, after, route_id)
+    })
+
+    kept_others = tx.keeps_rule("removing a route changes only it and its outages", removed_alone)
+    proved require kept_others
   }
 
   // A key may be revoked while a request that signed in with it is still running.
@@ -85,6 +100,15 @@ pub State is saved_state.Stored {
     hash = user.key_hash else return
     if @buses.find(it => it.hash, hash) is none { fail error.new(401, code: "key_revoked") }
   }
+}
+
+// Whether all else is as it was, but for this route and its outages.
+fn changes_only_route(before: State, after: State, route_id: Str) -> Bool {
+  after.routes.all_changes(before.routes, (id, _, _) => id == route_id)
+    and after.outages.all_changes(before.outages, ((id, _), _, _) => id == route_id)
+    and after.buses.all_changes(before.buses, (_, _, _) => false)
+    and after.events.all_changes(before.events, (_, _, _) => false)
+    and after.event_counts.all_changes(before.event_counts, (_, _, _) => false)
 }
 
 pub fn State.outages_on(self, route_id: Str) -> List<Frozen<Outage>> {

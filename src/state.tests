@@ -1,16 +1,29 @@
 import json
 import ./api/campus { blue_loop }
 
-type Edit = add_event | mark_full | put_route | issue_key | revoke_key | put_outage | remove_outage
+type Edit =
+  | add_event
+  | mark_full
+  | put_route
+  | remove_blu
+  | issue_key
+  | revoke_key
+  | put_outage
+  | remove_outage
+  | remove_blu_outage
 
-// Whether the rules let this caller make the edits in one change. Events and keys are b1's.
+// Whether the rules let this caller make the edits in one change. Events and keys are b1's. The
+// edits are to "blue", which has an event, unless they name "blu", which has none.
 fn is_allowed(edits: [Edit], caller: Str, role: Int) -> Bool {
   key: EventKey = ("blue", "gym", 0, "b1", "departure")
   var before = State {}
   before.events.put(key, EventRow { full: false })
   before.buses.put("b1", BusKey { hash: "old" })
   outage = Frozen.of(Outage { start: 0, end: none, stops: none, reason: "roadworks" })
-  before.outages.put(("blue", "old"), outage)
+  for route_id in ["blu", "blue"] {
+    before.routes.put(route_id, json.decode<Route>(blue_loop.replace("Blue", "Old")))
+    before.outages.put((route_id, "old"), outage)
+  }
 
   var after = copy before, tx = saved_state.fake_tx(caller, Moment.epoch(), role)
   for change in edits {
@@ -18,10 +31,12 @@ fn is_allowed(edits: [Edit], caller: Str, role: Int) -> Bool {
       :add_event => after.events.put(("blue", "gym", 1, "b1", "arrival"), EventRow { full: false })
       :mark_full => after.events.put(key, EventRow { full: true })
       :put_route => after.routes.put("blue", json.decode<Route>(blue_loop))
+      :remove_blu => after.routes.remove("blu")
       :issue_key => after.buses.put("b1", BusKey { hash: "new" })
       :revoke_key => after.buses.remove("b1")
       :put_outage => after.outages.put(("blue", "new"), outage)
       :remove_outage => after.outages.remove(("blue", "old"))
+      :remove_blu_outage => after.outages.remove(("blu", "old"))
     }
   }
 
@@ -40,4 +55,20 @@ test "the store takes events only from their own bus, and all else only from dis
 test "the store refuses a change to outages that also changes a route" {
   change = each(Edit.put_outage, Edit.remove_outage)
   expect not is_allowed([change, :put_route], "dana", dispatcher_role)
+}
+
+test "the store lets a route's own outages be removed with it, and nothing else change" {
+  change = each(Edit.all)
+  expect is_allowed([:remove_blu, change], "dana", dispatcher_role)
+    == (change is :remove_blu | :remove_blu_outage)
+}
+
+test "the store refuses to remove a route that has an event" {
+  var before = State {}
+  before.routes.put("blue", json.decode<Route>(blue_loop))
+  before.events.put(("blue", "gym", 0, "b1", "departure"), EventRow { full: false })
+  var after = copy before, tx = saved_state.fake_tx("dana", Moment.epoch(), dispatcher_role)
+  after.routes.remove("blue")
+  saved_state.run_rules(before, after, edit tx)
+  expect tx.broken_rule is not none
 }

@@ -49,6 +49,19 @@ fn delete(dispatcher: Staff<Text>, request: Request, route_id: Id) -> Response {
 }
 
 fn remove_route(edit state: State, route_id: Str) {
+  // Every route that has no events can be removed, and no other.
+  claim succeeds
+    == ((old state).routes.row(route_id) is not none
+      and (old state).events.count_in(:under(route_id)) == 0)
+
+  // A route that's later put under this id starts with no outages.
+  claim if succeeds {
+    state.routes.row(route_id) is none
+      and every id: Text { state.outages.row((route_id, id)) is none }
+  }
+
+  claim if fails { identical(state, old state) }
+
   if not state.routes.has(route_id) { fail error.not_found() }
 
   // Events are only read through their route, so they'd be lost even if their rows stayed.
