@@ -1,5 +1,6 @@
 // Removing a route.
 import json
+import tasks
 import server/scenarios { Reply, TestClient, anonymous, kill, power_loss, start }
 import ./campus { arrival, departure, dispatcher, new_bus, post_events, with_server }
 import ./changeover { hours, plan }
@@ -172,5 +173,88 @@ test "a batch that's empty or refused doesn't keep a route" {
     one_is_bad = [leaves_gym("08:20"), arrival("moon", "08:30:00", monday)]
     expect post_to("blu", bus, one_is_bad).status() == 400
     expect remove("blu").status() == 204
+  })
+}
+
+test "when a route is removed while a bus posts to it, just one of them succeeds" {
+  with_three_routes(bus => {
+    statuses = simulate(only: [], () => tasks.map_index(2, caller => {
+      reply = if caller == 0 { remove("blu") } else { post_to("blu", bus, [leaves_gym("08:20")]) }
+      reply.status()
+    }))
+
+    is_removed = statuses[0] == 204
+    expect statuses == if is_removed { [204, 404] } else { [409, 200] }
+    expect put_route("blu").status() == if is_removed { 201 } else { 200 }
+    expect waits("blu").int_at("days_measured") == if is_removed { 0 } else { 1 }
+  })
+}
+
+test "when a route is removed twice while an outage is put, it goes once and leaves no outage" {
+  with_three_routes(_ => {
+    statuses = simulate(only: [], () => tasks.map_index(3, caller => {
+      reply = if caller < 2 { remove("blu") } else { mark("blu") }
+      reply.status()
+    }))
+
+    expect statuses[..2].sorted() == [204, 404] and statuses[2] is 201 | 404
+    expect put_route("blu").status() == 201 and outages("blu").json_at("outages") == "[]"
+  })
+}
+
+test "whatever fails, a route and its outages go together, and stay gone once that's acknowledged" {
+  with_three_routes(_ => {
+    for outage in ["a", "b"] { expect mark("blu", outage).status() == 201 }
+    reply = simulate(() => remove("blu"))
+    is_removed = put_route("blu").status() == 201
+    if reply.end is :status(204) { expect is_removed }
+    expect outages("blu").int_at("outages.size") == if is_removed { 0 } else { 2 }
+  })
+}
+
+type Action = put | remove | post | mark | power_cut
+type RouteIndex = Int where 0 <= it <= 2
+type Steps = List<(Action, RouteIndex)> where it.size <= 10
+data Kept { has_event: Bool = false, outages: Int = 0 }
+
+test "routes come and go as in a plain map, and no step changes another's answers" (steps: Steps) {
+  with_three_routes(bus => {
+    var kept = Map.of(route_ids, id => (id, Kept { has_event: id == "blue" }))
+    for number, (action, index) in steps {
+      id = route_ids[index]
+      others = route_ids.filter(other => other != id)
+      before = others.map(other => answers(other))
+      exists = kept.has(id)
+      match action {
+        :put => {
+          expect put_route(id).status() == if exists { 200 } else { 201 }
+          if not exists { kept[id] = Kept {} }
+        }
+        :remove => {
+          status = if not exists { 404 } else if kept[id].has_event { 409 } else { 204 }
+          expect remove(id).status() == status
+          if status == 204 { _ = kept.swap_remove(id) }
+        }
+        :post => {
+          expect post_to(id, bus, [leaves_gym("08:20")]).status() == if exists { 200 } else { 404 }
+          if edit kept.get(id) is some(route) { route.has_event = true }
+        }
+        :mark => {
+          expect mark(id, "{number}").status() == if exists { 201 } else { 404 }
+          if edit kept.get(id) is some(route) { route.outages += 1 }
+        }
+        :power_cut => {
+          power_loss()
+          start([])
+        }
+      }
+
+      expect listed() == kept.keys().sorted()
+      expect others.map(other => answers(other)) == before
+      if kept.get(id) is some(route) {
+        expect outages(id).int_at("outages.size") == route.outages
+        expect (waits(id).int_at("days_without_events") == 0) == route.has_event
+      }
+    }
   })
 }
