@@ -1,6 +1,6 @@
 #!/usr/bin/env python3
 """Fills routes to their daily quota, kills the built server, and reads every report back.
-Then it does the same with as many outages as a route holds.
+Then it does the same with as many outages as a route holds, and tries to remove routes.
 
 The argument is how many days to fill, which is 2 unless it's given.
 """
@@ -33,7 +33,7 @@ def call(method, path, body=None, token=TOKEN, status=200):
         reply = refusal
     text = reply.read()
     assert reply.status == status, (method, path, reply.status, text[:200])
-    return json.loads(text)
+    return None if status == 204 else json.loads(text)
 
 
 def report(path, token=TOKEN):
@@ -154,5 +154,21 @@ def read_with_outages():
         assert sum(spot["clumps_formed"] for spot in hotspots) == DAYS - 1
 
 
-for work in [fill, read_back, mark_outages, read_with_outages]:
+def remove_routes():
+    """The full routes are refused, and a copy of one that has its outages but no events goes."""
+    for route in STOP_COUNTS:
+        assert call("DELETE", f"/routes/{route}", status=409)["error"] == "route_has_events"
+    call("PUT", "/routes/long", call("GET", "/routes/longest"), status=201)
+    for outage in call("GET", "/routes/longest/outages")["outages"]:
+        number = outage.pop("id")
+        call("PUT", f"/routes/long/outages/{number}", outage, status=201)
+    call("DELETE", "/routes/long", status=204)
+
+
+def reuse_id():
+    call("PUT", "/routes/long", call("GET", "/routes/longest"), status=201)
+    assert call("GET", "/routes/long/outages")["outages"] == []
+
+
+for work in [fill, read_back, mark_outages, remove_routes, reuse_id, read_with_outages]:
     run_then_kill(work)
