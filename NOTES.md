@@ -40,8 +40,7 @@ Events
 - Events are kept for good, even once their bus's key is revoked.
 
 Removing a route
-- A route that has any event can't be removed, and gets 409 with the code `route_has_events`. That includes an event that no report uses.
-- A route's outages go with it, and its id is then as if it had never been put.
+- A route that has any event can't be removed, as README.md says. A batch that was empty or refused doesn't count.
 
 Laps and clumps
 - A route is a loop that has each stop once. A stop that's served in both directions needs two ids.
