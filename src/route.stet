@@ -65,3 +65,11 @@ pub fn Route.local_zone(self) -> Zone {
 pub fn Route.has_stop(self, stop: Str) -> Bool {
   @plans.any(plan => plan.stops.any(id => id == stop))
 }
+
+// The stops of all of its plans.
+pub fn Route.all_stops(self) -> Set<Id> {
+  Set.of(@plans.flat_map(plan => plan.stops))
+}
+
+// When the date of its first plan begins.
+pub fn Route.begins(self) -> Moment { @local_zone().start_of_day(@plans[0].starts) }

@@ -87,6 +87,16 @@ pub State is saved_state.Stored {
     kept_readable = tx.keeps_rule("a route that has events is never removed", none_stranded)
     proved require kept_readable
 
+    // So is one that's before its route's first plan, or at a stop that no plan has.
+    plans_cover = after.routes.all_changes(before.routes, (route_id, old_row, new_row) => {
+      not (old_row is some(was)
+        and new_row is some(now)
+        and before.strands_event(route_id, was, now))
+    })
+
+    // It's only guarded, since a proof doesn't know that two searches of the disk agree.
+    tx.guard_rule("an event never loses its stop or its first plan", plans_cover)
+
     removed_alone = after.routes.all_changes(before.routes, (route_id, _, new_row) => {
       new_row is not none or changes_only_route(before, after, route_id)
     })
@@ -109,6 +119,20 @@ fn changes_only_route(before: State, after: State, route_id: Str) -> Bool {
     and after.buses.all_changes(before.buses, (_, _, _) => false)
     and after.events.all_changes(before.events, (_, _, _) => false)
     and after.event_counts.all_changes(before.event_counts, (_, _, _) => false)
+}
+
+// Whether putting `route` in place of `was` would leave an event before the first plan, or at a
+// stop that no plan has. One that's already in that state doesn't count.
+pub fn State.strands_event(self, route_id: Str, was: Route, route: Route) -> Bool {
+  (began, begins) = (was.begins().seconds(), route.begins().seconds())
+  kept = route.all_stops()
+  was.all_stops().any(stop => {
+    is_kept = kept.has(stop)
+    if is_kept and begins <= began { return false }
+    since = @events.all().under((route_id, stop)).from((route_id, stop, began))
+    stranded = if is_kept { since.before((route_id, stop, begins)) } else { since }
+    not stranded.limit(1).keys().is_empty()
+  })
 }
 
 pub fn State.outages_on(self, route_id: Str) -> List<Frozen<Outage>> {

@@ -1,5 +1,6 @@
 import json
 import ./api/campus { blue_loop }
+import ./route { Id, Plan }
 
 type Edit =
   | add_event
@@ -71,4 +72,55 @@ test "the store refuses to remove a route that has an event" {
   after.routes.remove("blue")
   saved_state.run_rules(before, after, edit tx)
   expect tx.broken_rule is not none
+}
+
+// Each name begins with the one before, so their keys are next to each other in the store.
+const names: List<Id> = ["a", "a1", "a10"]
+
+type Few = Int where 0 <= it <= 2
+type Nudge = Int where -1 <= it <= 1
+
+// A route with a plan for each of `stops`, on one day after another from the `first` of 2027.
+data Draft { first: Few, in_honolulu: Bool, stops: List<Few> } where 1 <= stops.size <= 3
+
+// An event within a second of midnight.
+data Stored { route: Few, stop: Few, day: Few, in_honolulu: Bool, nudge: Nudge }
+
+fn midnight(day: Int, in_honolulu: Bool) -> Int {
+  1_798_761_600 + 86_400 * day + if in_honolulu { 36_000 } else { 0 }
+}
+
+fn Stored.at(self) -> Int { midnight(@day, @in_honolulu) + @nudge }
+
+fn Draft.route(self) -> Route {
+  var plans = List<Plan>()
+  for later, stop in @stops {
+    starts = time.date(Moment.from_seconds(midnight(@first + later, false)))
+    plans.push(Plan { starts, stops: ["union", names[stop]], hours: [] })
+  }
+
+  Route { name: "Blue", time_zone: if @in_honolulu { "Pacific/Honolulu" } else { "UTC" }, plans }
+}
+
+fn Draft.takes(self, event: Stored) -> Bool {
+  @stops.has(event.stop) and event.at() >= midnight(@first, @in_honolulu)
+}
+
+test "the store refuses just the puts after which a route wouldn't take an event that it did" (
+  was: Draft,
+  draft: Draft,
+  events: List<Stored>,
+) {
+  var before = State {}
+  before.routes.put("a1", was.route())
+  for event in events {
+    key: EventKey = (names[event.route], names[event.stop], event.at(), "b1", "arrival")
+    before.events.put(key, EventRow { full: false })
+  }
+
+  var after = copy before, tx = saved_state.fake_tx("dana", Moment.epoch(), dispatcher_role)
+  after.routes.put("a1", draft.route())
+  saved_state.run_rules(before, after, edit tx)
+  expect (tx.broken_rule is not none)
+    == events.any(event => event.route == 1 and was.takes(event) and not draft.takes(event))
 }

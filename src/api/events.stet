@@ -66,7 +66,7 @@ spec fn is_stored(state: State, route_id: Str, bus: Str, posted: Posted) -> Bool
 }
 
 fn check_events(route: Route, events: [Posted], now: Moment) {
-  first_day = route.local_zone().start_of_day(route.plans[0].starts)
+  first_day = route.begins()
   for index, event in events {
     if not route.has_stop(event.stop) { fail invalid(index, "stop", "isn't on this route") }
     if event.at > now + clock_tolerance { fail invalid(index, "at", "is in the future") }
