@@ -1,7 +1,7 @@
 # Notes
 
 ## Open questions
-- Should dispatchers be able to clear away a route that has events? The ticket for removing routes makes no exception, but nobody could read that route's events afterward, which breaks rule 6. So for now it's refused, and a mistyped route that a bus has posted to stays in the students' list. Hiding such a route from the list would keep the rule.
+None.
 
 ## Rules that must always hold
 1. Bunched buses never score as well as the same buses evenly spaced, though very slight bunching may tie in students' rounded averages. With outages, this is about the gaps that remain.
@@ -17,6 +17,7 @@
 11. Removing an outage gives the very answers I'd have had if I'd never marked it.
 12. Only dispatchers can change outages, or read their ids and reasons.
 13. Removing a route changes no answer about any other route.
+14. Putting a route never takes an accepted event's stop away, or leaves it before the first plan.
 
 ## Other rules
 Waits
@@ -37,6 +38,7 @@ Events
 - An event is refused if it's over five minutes in the future, before the route's first plan, or at a stop that no plan has.
 - An event outside the service day, or at a stop that isn't in that day's plan, is kept, but no report uses it unless the plan is corrected. So a lap is cut off at closing.
 - An event in the second that one day closes and the next opens is in the gaps, laps and clumps of both.
+- An event that's already before the first plan, or at a stop that no plan has, holds up no put. It counts again once a put has mended both.
 - Events are kept for good, even once their bus's key is revoked.
 
 Removing a route

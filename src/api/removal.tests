@@ -161,7 +161,8 @@ test "a route that has events isn't removed, and nor are its outages" {
 test "an event that no report uses still keeps its route" {
   with_three_routes(bus => {
     expect post_to("blu", bus, [arrival("gym", "03:00:00", monday)]).status() == 200
-    expect put_route("blu", "dorms arts").status() == 200
+    expect put_route("blu", "dorms arts").status() == 409
+    expect put_route("blu", "dorms gym").status() == 200
     expect dispatcher().delete("/buses/b1/key").status() == 204
     expect remove("blu").status() == 409
   })

@@ -1,5 +1,6 @@
 // Putting a route again once it has events.
 import json
+import tasks
 import server/scenarios { Reply, anonymous }
 import ./campus { departure, dispatcher, new_bus, post_events }
 import ./changeover { hours, plan, with_plans }
@@ -70,5 +71,18 @@ test "a route that has events can still be renamed, corrected or given another p
     expect leave_gym().status() == 200
     reply = put(body)
     expect reply.status() == 200 and anonymous().get("/routes/blue").body == reply.body
+  })
+}
+
+test "when a stop is taken away while a bus posts at it, just one of them succeeds" {
+  with_plans([daily()], () => {
+    (bus, event) = (new_bus("b1"), departure("gym", "08:20:00", date: monday))
+    without_gym = route([daily(stops: "union library")])
+    statuses = simulate(only: [], () => tasks.map_index(2, caller => {
+      reply = if caller == 0 { put(without_gym) } else { post_events(bus, [event]) }
+      reply.status()
+    }))
+
+    expect statuses == [200, 400] or statuses == [409, 200]
   })
 }

@@ -34,9 +34,16 @@ fn show(_: Anyone, request: Request, route_id: Id) -> Route {
 fn save(dispatcher: Staff<Text>, request: Request, route_id: Id, route: Route) -> Response {
   database.write(request, dispatcher, (state, tx) => {
     check_dispatcher(tx)
-    is_new = not state.routes.has(route_id)
+    replaced = state.routes.get(route_id)
+    if replaced is some(was) and state.strands_event(route_id, was, route) {
+      fail error.conflict(
+        "An event would be before the first plan, or at a stop that no plan has. Keep the old plans.",
+        code: "route_has_events",
+      )
+    }
+
     state.routes.put(route_id, route)
-    http.json_of(if is_new { 201 } else { 200 }, route)
+    http.json_of(if replaced is none { 201 } else { 200 }, route)
   })
 }
 
