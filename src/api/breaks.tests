@@ -1,0 +1,72 @@
+// What the reports make of a bus that goes over an hour without reporting.
+import server/scenarios { Reply }
+import ./campus { arrival, departure, dispatcher, new_bus, post_events }
+import ./changeover { hours, plan, with_plans }
+
+with scenarios
+
+const date = "2026-12-07"
+
+fn with_long_day(scene: fn()) {
+  with_plans([plan([hours("mon tue wed thu fri sat sun", "08:00", "18:00")])], scene)
+}
+
+fn arrives(stop: Str, at: Str) -> Text { arrival(stop, at, date) }
+fn leaves(stop: Str, at: Str) -> Text { departure(stop, at, date: date) }
+fn post(bus: Str, events: [Text]) { expect post_events(new_bus(bus), events).status() == 200 }
+
+fn report(name: Str) -> Reply {
+  dispatcher().get("/routes/blue/{name}?date={date}&from={date}&to={date}")
+}
+
+// b1 leaves the union and the gym at these times, and reaches the union just behind b2.
+fn come_back(left_union: Str, left_gym: Str) {
+  post("b1", [leaves("union", left_union), leaves("gym", left_gym), arrives("union", "15:00:30")])
+  post("b2", [leaves("gym", "14:55:00"), arrives("union", "15:00:00")])
+}
+
+test "a bus that's back from a break is first seen, and its lap has no time" {
+  (left_union, left_gym) = each(("09:50:00", "10:00:20"), ("13:50:00", "14:00:29"))
+  with_long_day(() => {
+    come_back(left_union, left_gym)
+    expect report("clumps").int_at("clumps.size") == 1
+    expect report("clumps").json_at("clumps.0.origin")
+      == `{"place":{"kind":"first_seen","stop":"union"},"at":"2026-12-07T15:00:30.000Z",`
+        + `"leader":"b2","follower":"b1","gap_after":30,"in_outage":false}`
+
+    expect report("hotspots").json_at("hotspots")
+      == `[{"place":{"kind":"first_seen","stop":"union"},"clumps_formed":1,"joins":0}]`
+
+    expect report("laps").json_at("laps.0.seconds") == "null"
+  })
+}
+
+test "an hour exactly is a delay, and not a break" {
+  with_long_day(() => {
+    come_back("13:50:00", "14:00:30")
+    clumps = report("clumps")
+    expect clumps.json_at("clumps.0.origin.place") == `{"kind":"stretch","from":"gym","to":"union"}`
+    expect clumps.int_at("clumps.0.origin.gap_before") == 3270
+    expect report("laps").int_at("laps.0.seconds") == 4230
+  })
+}
+
+test "a break at a stop isn't blamed on it, and leaves the visit whole and the next lap timed" {
+  with_long_day(() => {
+    post("b1", [arrives("gym", "10:00:00"), leaves("gym", "14:55:30")])
+    post("b2", [arrives("gym", "14:54:00"), leaves("gym", "14:55:00")])
+    clumps = report("clumps")
+    expect clumps.json_at("clumps.0.origin.place") == `{"kind":"first_seen","stop":"gym"}`
+    expect clumps.text_at("clumps.0.origin.at") == "2026-12-07T14:55:30.000Z"
+    expect report("laps").json_at("laps.0.visits")
+      == `[{"stop":"gym","arrived":"2026-12-07T10:00:00.000Z",`
+        + `"departed":"2026-12-07T14:55:30.000Z","full":false}]`
+
+    post("b1", [
+      leaves("union", "15:01:00"),
+      leaves("gym", "15:14:00"),
+      arrives("union", "15:21:00"),
+    ])
+    expect report("laps").int_at("laps.1.seconds") == 1200
+  })
+}
