@@ -59,7 +59,7 @@ spec fn Meeting.explains(
 
 // Whether one bus entered and left the place with these passes, in one go.
 spec fn crosses(place: Place, entering: Pass, leaving: Pass, stops: [Id], buses: [BusDay]) -> Bool {
-  if entering.bus != leaving.bus { return false }
+  if entering.bus != leaving.bus or takes_break(entering, leaving, buses) { return false }
   steps = leaving.step - entering.step
   match place {
     :stop(at) => steps == 1
@@ -72,6 +72,13 @@ spec fn crosses(place: Place, entering: Pass, leaving: Pass, stops: [Id], buses:
       and (any kind: Kind { was_seen(entering, road.from, kind, stops, buses) })
       and (any kind: Kind { was_seen(leaving, road.to, kind, stops, buses) })
     :first_seen(_) => false
+  }
+}
+
+spec fn takes_break(entering: Pass, leaving: Pass, buses: [BusDay]) -> Bool {
+  opaque
+  any day in buses {
+    day.bus == leaving.bus and has_break(day.reports, entering.at, leaving.at)
   }
 }
 

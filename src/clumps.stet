@@ -10,7 +10,7 @@ import ./event { Kind }
 import ./laps { BusDay, Visit, has_no_bus_twice }
 import ./route { Id }
 import ./service_day { Span }
-import ./stays { are_visits_of }
+import ./stays { are_visits_of, has_break }
 
 part blame, proofs/clumps
 
@@ -85,7 +85,8 @@ type Traffic {
 pub fn find_clumps(stops: [Id], clump_seconds: Int, buses: [BusDay]) -> List<Clump> {
   proved require are_bus_days(buses, stops)
 
-  // A clump is only blamed on a place that two of its buses entered apart and left together.
+  // A clump is only blamed on a place that two of its buses entered apart and left together,
+  // with no break in between.
   claim every clump in result { clump.is_fair(stops, clump_seconds, buses) }
 
   traffic = Traffic.new(stops, clump_seconds, buses)

@@ -175,14 +175,15 @@ test "buses that stay near each other have parted once they go a lap without bei
   expect clumps_of(diaries).size == clumps
 }
 
-// An event that counts for clumps. `point` counts the points that its bus has gone by.
-data Seen { event: Event, point: Int }
+// An event that counts for clumps. Its bus has gone by `point` points, and taken `breaks` breaks.
+data Seen { event: Event, point: Int, breaks: Int = 0 }
 
 // A visit counts as the arrival that begins it and the departure that ends it, if it has them. This
 // goes by NOTES.md, and not by `bus_days`. The events are one bus's, in order, with no ties.
 fn without_reopenings(events: [Event]) -> List<Seen> {
-  var seen = List<Seen>(), point = -1
+  var seen = List<Seen>(), point = -1, breaks = 0
   for index, event in events {
+    if index > 0 and event.at - events[index - 1].at > 3600 { breaks += 1 }
     is_same_visit = events.get(index - 1) is some(last)
       and last.stop == event.stop
       and (last.kind is :arrival or event.at - last.at <= 60)
@@ -203,7 +204,7 @@ fn without_reopenings(events: [Event]) -> List<Seen> {
       _ = seen.pop()
     }
 
-    seen.push(Seen { event, point })
+    seen.push(Seen { event, point, breaks })
   }
 
   seen
@@ -242,9 +243,9 @@ fn fair_meeting(seen: [Seen], leader: Seen, follower: Seen) -> Meeting {
 }
 
 fn earlier(seen: [Seen], now: Seen, back: Int) -> Event? {
-  seen.first_where(
-    then => then.event.bus == now.event.bus and then.point == now.point - back
-  )?.event
+  seen.first_where(then => {
+    then.event.bus == now.event.bus and then.point == now.point - back and then.breaks == now.breaks
+  })?.event
 }
 
 // Each two buses that go by one point within a minute, with the leader first.
@@ -431,6 +432,25 @@ test "buses that linger at a stop, and lose any of their reports, are blamed fai
     for _ in 0..16 {
       clock += 1 + rng.below(70)
       if rng.below(3) == 0 { distance += 1 }
+      stop = loop_stops[distance % 4]
+      diary.add(if rng.below(2) == 0 { " {stop}:{clock}-" } else { " {stop}:-{clock}" })
+    }
+
+    diary
+  })
+
+  expect_by_the_rules(clumps_of(diaries), seen_in(diaries))
+}
+
+test "buses that fall silent for about an hour are only followed back to their last break" (
+  seed: u64,
+) {
+  var rng = random.new(seed)
+  diaries = List.filled_by(4, _ => {
+    var diary = "", clock = 0, distance = 0
+    for _ in 0..16 {
+      clock += if rng.below(5) == 0 { 3599 + rng.below(3) } else { 1 + rng.below(40) }
+      if rng.below(2) == 0 { distance += 1 }
       stop = loop_stops[distance % 4]
       diary.add(if rng.below(2) == 0 { " {stop}:{clock}-" } else { " {stop}:-{clock}" })
     }

@@ -2,7 +2,7 @@
 import ./event { Event, Kind }
 import ./route { Id }
 import ./service_day { Span }
-import ./stays { are_visits_of, position_in, stays_of, summarizes }
+import ./stays { are_visits_of, has_break, position_in, stays_of, summarizes }
 
 // A bus that reports the stop again this soon after leaving it has only reopened its doors.
 const reopening_seconds = 60
@@ -249,6 +249,11 @@ pub fn BusDay.laps(self) -> List<Lap> {
       and by_lap[index] is [only]
       and only.position == 0
       and only.departed is none
+  }
+
+  // No lap is timed across a break.
+  claim every lap in result {
+    if lap.timed is some(span) { not has_break(@reports, span.start, span.end) }
   }
 
   runs = @visits.chunks_by(visit => visit.lap)

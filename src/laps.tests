@@ -157,3 +157,24 @@ test "a bus has just the visits and laps that it drove, though its reports share
     expect visits.map(visit => (visit.lap, visit.position, visit.departed)) == driven
   }
 }
+
+table Silence  | seconds: Int {
+  brief        | 100
+  an_hour      | 3600
+  over_an_hour | 3601
+}
+
+test "a lap is timed unless its bus is silent for over an hour, on the road or at a later stop" (
+  driven: List<[Silence; 4]>,
+) {
+  var diary = "a:0-", clock = 0, expected = List<Int?>()
+  for [at_a, to_c, at_c, to_a] in driven {
+    left = clock + at_a.seconds
+    reached_c = left + to_c.seconds
+    clock = reached_c + at_c.seconds + to_a.seconds
+    diary.add(" a:-{left} c:{reached_c}-{reached_c + at_c.seconds} a:{clock}-")
+    expected.push(if [to_c, at_c, to_a].has(:over_an_hour) { none } else { clock - left })
+  }
+
+  expect laps_of(diary).map(lap => lap.1)[..driven.size] == expected
+}

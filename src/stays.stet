@@ -1,5 +1,5 @@
-// What visits and laps mean, as NOTES.md gives them, for the claims in laps.stet. It shares no code
-// or constants with that file. `reports` are always one bus's events, in order.
+// What visits, laps and breaks mean, as NOTES.md gives them, for claims. It shares no code or
+// constants with laps.stet. `reports` are always one bus's events, in order.
 import ./event { Event }
 import ./laps { Visit }
 import ./route { Id }
@@ -60,6 +60,13 @@ pub spec fn lap_reached(stops: [Id], reports: [Event]) -> Int {
     and position_in(stops, next.stop) <= position_in(stops, report.stop)
 
   lap_reached(stops, reports[..reports.size - 1]) + if goes_round { 1 } else { 0 }
+}
+
+// Whether the bus is on a break between its reports at `from` and at `to`.
+pub spec fn has_break(reports: [Event], from: Int, to: Int) -> Bool {
+  any i in 1..reports.size {
+    reports[i].at - reports[i - 1].at > 3600 and from < reports[i].at <= to
+  }
 }
 
 // Whether the bus reports leaving again, or arriving again and perhaps leaving at any later time.
