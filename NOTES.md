@@ -18,6 +18,7 @@ None.
 12. Only dispatchers can change outages, or read their ids and reasons.
 13. Removing a route changes no answer about any other route.
 14. Putting a route never takes an accepted event's stop away, or leaves it before the first plan.
+15. No clump is blamed on a place, and no lap is timed, across a break.
 
 ## Other rules
 Waits
@@ -52,8 +53,9 @@ Laps and clumps
 - If a bus arrives at a stop and leaves it in the same second, it arrived first. But it left and arrived again if it was already standing there, or if its next report is leaving that stop over a minute later.
 - Stops that a bus reports in the same second are taken in the order of the loop. That starts from a visit that may not have ended, or else from the stop after its last one, and for its first reports of the day, from the first stop.
 - A lap's time runs from leaving the first stop to arriving there again, and is null unless both were reported. It's also null if it's caught at the first stop of that day's plan.
+- Breaks go by the events that a day's reports use, so a report on another route, or at a stop that isn't in the plan, doesn't shorten one. A reopening does.
 - Full buses count in clumps. Buses on different routes are never a clump, and don't end each other's gaps.
-- Buses stay one clump until they're over twice `clump_seconds` apart, or go a lap without being seen together.
+- Buses stay one clump until they're over twice `clump_seconds` apart, go a lap without being seen together, or one takes a break.
 - If a bus arrives again after its visit's last departure, clumps treat that visit's departure as missing.
 - A sighting lists a bus each time that it goes by, but the bus can only join the first time. After that, it's only followed back with the buses that went by since it last did.
 - Clumps that merge are one clump, with the older origin. The other's origin is among its joins.

@@ -10,7 +10,7 @@ import ./event { Kind }
 import ./laps { BusDay, Visit, has_no_bus_twice }
 import ./route { Id }
 import ./service_day { Span }
-import ./stays { are_visits_of, has_break }
+import ./stays { are_visits_of, has_break, is_unbroken_since }
 
 part blame, proofs/clumps
 
@@ -21,7 +21,7 @@ pub type Place =
   | stop(AtStop)        // They arrived apart, and left together.
   | stretch(Stretch)    // They left one stop apart, and reached the next together.
   | between(Stretch)    // Events are missing, so it was at these stops or anywhere between them.
-  | first_seen(AtStop)  // They have no earlier point in common, as when one has just begun its day.
+  | first_seen(AtStop)  // They have no earlier point in common, as when one begins its shift.
 
 pub Place is Json { tag = :member("kind") }
 
@@ -65,7 +65,12 @@ fn Meeting.is_caught(self, edit downtimes: Downtimes) -> Bool {
 }
 
 // A bus going by a point. `step` counts points along its way, and goes on from lap to lap.
-data Pass { bus: Text, step: Int, at: Int }
+data Pass {
+  bus: Text,
+  step: Int,
+  at: Int,
+  resumed: Int?,  // when its last break ended
+}
 
 // A day's passes, which the other fields refer to by index.
 type Traffic {
@@ -77,6 +82,7 @@ type Traffic {
   buses: ProofOnly<List<BusDay>>,
 }
   claim every pass in @passes { is_reported(pass, @stops, @buses) }
+  claim every pass in @passes { knows_last_break(pass, @buses) }
   claim go_forward(@passes)
   claim every run in @runs { is_together(run, @passes, 2 * @stops.size, @clump_seconds) }
   claim runs_are_apart(@run_of, @passes, 2 * @stops.size, @clump_seconds)
@@ -190,6 +196,7 @@ fn find_runs(passes: [Pass], points: Int, clump_seconds: Int) -> (List<List<Size
 fn all_passes(stops: [Id], buses: [BusDay]) -> List<Pass> {
   proved require are_bus_days(buses, stops)
   claim every pass in result { is_reported(pass, stops, buses) }
+  claim every pass in result { knows_last_break(pass, buses) }
   claim go_forward(result)
 
   var passes = List<Pass>()
@@ -213,6 +220,7 @@ fn all_passes(stops: [Id], buses: [BusDay]) -> List<Pass> {
 fn passes_of(day: BusDay, stop_count: Int) -> List<Pass> {
   proved require are_in_order(day.visits, stop_count)
   claim every pass in result { pass.bus == day.bus }
+  claim every pass in result { is_unbroken_since(pass.resumed, day.reports, pass.at) }
   claim every pass in result {
     any visit in day.visits { is_part_of(pass, visit, stop_count) }
   }
@@ -226,11 +234,13 @@ fn passes_of(day: BusDay, stop_count: Int) -> List<Pass> {
     }
 
     step = 2 * (visit.lap * stop_count + visit.position)
-    if visit.arrived is some(at) { passes.push(Pass { bus: day.bus, step, at }) }
+    if visit.arrived is some(at) {
+      passes.push(Pass { bus: day.bus, step, at, resumed: day.resumed(at) })
+    }
 
     // If it has arrived again since, its real departure is still to come, or was never posted.
     if visit.departed is some(at) and not visit.is_standing {
-      passes.push(Pass { bus: day.bus, step: step + 1, at })
+      passes.push(Pass { bus: day.bus, step: step + 1, at, resumed: day.resumed(at) })
     }
   }
 
@@ -286,7 +296,7 @@ fn Traffic.last_run_together(self, leader: Size, follower: Size) -> Size? {
 }
 
 // Given two buses' passes of one point, returns their passes of the nearest point before it that
-// both reported, up to a lap back.
+// both reported, up to a lap back and since the last break of each.
 fn Traffic.previous_shared_point(self, first: Size, second: Size) -> (Size, Size)? {
   claim if result is some((then_first, then_second)) {
     @leads_to(then_first, first)
@@ -306,8 +316,10 @@ fn Traffic.previous_shared_point(self, first: Size, second: Size) -> (Size, Size
   }
 }
 
+// A bus is never followed back through a break.
 fn Traffic.previous_pass(self, index: Size) -> Size? {
-  if index > 0 and @is_same_bus(index - 1, index) { index - 1 } else { none }
+  if index == 0 or not @is_same_bus(index - 1, index) { return none }
+  if @passes[index - 1].resumed == @passes[index].resumed { index - 1 } else { none }
 }
 
 fn Traffic.meeting(self, leader: Size, follower: Size) -> Meeting {
@@ -347,6 +359,8 @@ fn Traffic.meeting(self, leader: Size, follower: Size) -> Meeting {
       )
       same_point_same_stop(@passes[a], @passes[b], @stops)
       prove (@passes[a].at - @passes[b].at).abs() > @clump_seconds
+      no_break_between(@passes[a], @passes[leader], @buses)
+      no_break_between(@passes[b], pass, @buses)
       prove crosses(meeting.place, @passes[a], @passes[leader], @stops, @buses)
       prove crosses(meeting.place, @passes[b], pass, @stops, @buses)
     }

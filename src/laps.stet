@@ -2,10 +2,15 @@
 import ./event { Event, Kind }
 import ./route { Id }
 import ./service_day { Span }
-import ./stays { are_visits_of, has_break, position_in, stays_of, summarizes }
+import ./stays {
+  are_visits_of, ends_break, has_break, is_unbroken_since, position_in, stays_of, summarizes,
+}
 
 // A bus that reports the stop again this soon after leaving it has only reopened its doors.
 const reopening_seconds = 60
+
+// A bus that goes longer than this without a report is on a break.
+const break_seconds = 3600
 
 // A time may be missing, if its event was never posted.
 pub data Visit {
@@ -19,7 +24,20 @@ pub data Visit {
 }
 
 // `reports` are the bus's events, in the order that they're taken to have happened.
-pub data BusDay { bus: Text, visits: List<Visit>, reports: ProofOnly<List<Event>> }
+pub type BusDay {
+  pub readonly bus: Text,
+  pub readonly visits: List<Visit>,
+  pub readonly reports: ProofOnly<List<Event>>,
+  break_ends: List<Int>,
+}
+  claim has_every_break(@break_ends, @reports)
+
+// When the bus last came back from a break, as of its report at `at`.
+pub fn BusDay.resumed(self, at: Int) -> Int? {
+  claim is_unbroken_since(result, @reports, at)
+
+  @break_ends.filter(end => end <= at).max()
+}
 
 // The events may be in any order, and have to be at these stops. The result is in order of bus.
 pub fn bus_days(stops: [Id], events: [Event]) -> List<BusDay> {
@@ -49,7 +67,12 @@ pub fn bus_days(stops: [Id], events: [Event]) -> List<BusDay> {
 
     reports = in_road_order(positions, own.sorted_by(event => event.at))
     visits = visits_from(positions, reports, proof_only(stops))
-    days.push(BusDay { bus, visits, reports: proof_only(reports) })
+    days.push(BusDay {
+      bus,
+      visits,
+      reports: proof_only(reports),
+      break_ends: break_ends_in(reports),
+    })
   }
 
   days.sort_by(day => day.bus[..])
@@ -197,6 +220,23 @@ spec fn picks_up_with_room(visit: Visit, positions: Map<Text, Int>, events: [Eve
   }
 }
 
+fn break_ends_in(reports: [Event]) -> List<Int> {
+  claim has_every_break(result, reports)
+
+  var ends = List<Int>()
+  for index in 1..reports.size {
+    if reports[index].at - reports[index - 1].at > break_seconds { ends.push(reports[index].at) }
+  }
+
+  ends
+}
+
+spec fn has_every_break(ends: [Int], reports: [Event]) -> Bool {
+  every i in 1..reports.size {
+    if ends_break(reports, i) { ends.has(reports[i].at) }
+  }
+}
+
 fn position_of(positions: Map<Text, Int>, event: Event) -> Int {
   positions.get(event.stop) else panic("events are only read for the plan's stops")
 }
@@ -232,7 +272,8 @@ fn Visit.includes(self, position: Int, at: Int) -> Bool {
   position == @position and (@is_standing or has_just_left)
 }
 
-// `timed` runs from leaving the first stop to arriving there again, if both were reported.
+// `timed` runs from leaving the first stop to arriving there again, if both were reported and
+// the bus took no break in between.
 pub data Lap { number: Int, visits: List<Visit>, timed: Span? }
 
 pub fn BusDay.laps(self) -> List<Lap> {
@@ -263,14 +304,15 @@ pub fn BusDay.laps(self) -> List<Lap> {
     is_final = index > 0 and index + 1 == runs.size
     if is_final and visits is [only] and only.position == 0 and only.departed is none { break }
 
-    timed = if runs.get(index + 1) is some(next) { lap_span(visits[0], next[0]) } else { none }
+    timed = if runs.get(index + 1) is some(next) { @lap_span(visits[0], next[0]) } else { none }
     laps.push(Lap { number: visits[0].lap, visits, timed })
   }
 
   laps
 }
 
-fn lap_span(start: Visit, finish: Visit) -> Span? {
+fn BusDay.lap_span(self, start: Visit, finish: Visit) -> Span? {
   if start.position != 0 or finish.position != 0 { return none }
-  Span { start: try start.departed, end: try finish.arrived }
+  span = Span { start: try start.departed, end: try finish.arrived }
+  if @resumed(span.start) == @resumed(span.end) { span } else { none }
 }

@@ -67,9 +67,7 @@ pub fn Route.has_stop(self, stop: Str) -> Bool {
 }
 
 // The stops of all of its plans.
-pub fn Route.all_stops(self) -> Set<Id> {
-  Set.of(@plans.flat_map(plan => plan.stops))
-}
+pub fn Route.all_stops(self) -> Set<Id> { Set.of(@plans.flat_map(plan => plan.stops)) }
 
 // When the date of its first plan begins.
 pub fn Route.begins(self) -> Moment { @local_zone().start_of_day(@plans[0].starts) }

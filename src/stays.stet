@@ -64,8 +64,19 @@ pub spec fn lap_reached(stops: [Id], reports: [Event]) -> Int {
 
 // Whether the bus is on a break between its reports at `from` and at `to`.
 pub spec fn has_break(reports: [Event], from: Int, to: Int) -> Bool {
-  any i in 1..reports.size {
-    reports[i].at - reports[i - 1].at > 3600 and from < reports[i].at <= to
+  any i in 1..reports.size { ends_break(reports, i) and from < reports[i].at <= to }
+}
+
+pub spec fn ends_break(reports: [Event], i: Int) -> Bool {
+  0 < i < reports.size and reports[i].at - reports[i - 1].at > 3600
+}
+
+// Whether the bus took no break from `resumed`, or else from its first report, until `at`.
+pub spec fn is_unbroken_since(resumed: Int?, reports: [Event], at: Int) -> Bool {
+  (if resumed is some(end) { end <= at }) and every i in 1..reports.size {
+    if ends_break(reports, i) and reports[i].at <= at {
+      resumed is some(end) and reports[i].at <= end
+    }
   }
 }
 

@@ -224,11 +224,11 @@ test "an outage on another route, or while this one is closed, changes nothing" 
   })
 }
 
-// Two buses leave the union ten minutes apart, and reach the library together two hours later.
+// Two buses leave the union ten minutes apart, and reach the library together in under an hour.
 fn with_slow_road(scene: fn()) {
   with_hours("08:00", "12:00", () => {
-    drive("b1", [("union", "08:00"), ("library", "10:00"), ("union", "10:20")])
-    drive("b2", [("union", "08:10"), ("library", "10:01")])
+    drive("b1", [("union", "08:00"), ("library", "08:50"), ("union", "09:10")])
+    drive("b2", [("union", "08:10"), ("library", "08:51")])
     scene()
   })
 }
@@ -252,12 +252,12 @@ fn laps() -> Reply { dispatcher().get("/routes/blue/laps?date={monday}") }
 test "a lap that's caught at the first stop has no time, and keeps its visits" {
   with_slow_road(() => {
     before = laps().body
-    expect laps().int_at("laps.0.seconds") == 8400
-    expect mark("a", "08:15:00", "09:55:00", each(none, "union")) == 201
-    expect laps().body == before.replace("8400", "null")
+    expect laps().int_at("laps.0.seconds") == 4200
+    expect mark("a", "08:15:00", "08:45:00", each(none, "union")) == 201
+    expect laps().body == before.replace("4200", "null")
 
-    expect mark("a", "08:15:00", "09:55:00", each("library", "gym")) == 200
-    expect mark("early", "07:00:00", "08:00:00") == 201 and mark("late", "10:20:00", none) == 201
+    expect mark("a", "08:15:00", "08:45:00", each("library", "gym")) == 200
+    expect mark("early", "07:00:00", "08:00:00") == 201 and mark("late", "09:10:00", none) == 201
     expect laps().body == before
   })
 }
@@ -276,22 +276,22 @@ test "a clump whose origin is caught is still listed, and makes no hotspot" {
     expect clumps().json_at("clumps.0.origin.in_outage") == "false"
     expect hotspots() == slow_road + `"clumps_formed":1,"joins":0}]`
 
-    expect mark("a", "08:15:00", "09:55:00", each(none, "union", "library")) == 201
+    expect mark("a", "08:15:00", "08:45:00", each(none, "union", "library")) == 201
     expect clumps().body == before.replace(`"in_outage":false`, `"in_outage":true`)
     expect hotspots() == "[]"
 
-    if each(false, true) { remove("a") } else { _ = mark("a", "08:15:00", "09:55:00", "gym") }
+    if each(false, true) { remove("a") } else { _ = mark("a", "08:15:00", "08:45:00", "gym") }
     expect clumps().body == before and hotspots() == slow_road + `"clumps_formed":1,"joins":0}]`
   })
 }
 
 test "hotspots still count the meetings of a clump that aren't caught" {
   with_slow_road(() => {
-    drive("b3", [("union", "08:20"), ("library", "10:02")])
+    drive("b3", [("union", "08:20"), ("library", "08:52")])
     expect mark("a", "08:05:00", "08:10:00") == 201
     expect hotspots() == slow_road + `"clumps_formed":0,"joins":1}]`
 
-    expect mark("a", "10:01:00", none) == 200
+    expect mark("a", "08:51:00", none) == 200
     expect clumps().json_at("clumps.0.joins.0.in_outage") == "true"
     expect hotspots() == slow_road + `"clumps_formed":1,"joins":0}]`
   })

@@ -17,6 +17,13 @@ spec fn is_reported(pass: Pass, stops: [Id], buses: [BusDay]) -> Bool {
     and was_seen(pass, stops[pass.step / 2 % stops.size], pass.kind(), stops, buses)
 }
 
+spec fn knows_last_break(pass: Pass, buses: [BusDay]) -> Bool {
+  opaque
+  every day in buses {
+    if day.bus == pass.bus { is_unbroken_since(pass.resumed, day.reports, pass.at) }
+  }
+}
+
 spec fn are_in_order(visits: [Visit], stop_count: Int) -> Bool {
   every i in 1..visits.size {
     arrival_step(visits[i - 1], stop_count) + 1 < arrival_step(visits[i], stop_count)
@@ -52,10 +59,11 @@ spec fn runs_are_apart(run_of: [Size], passes: [Pass], points: Int, clump_second
   }
 }
 
-// Whether these are one bus's passes, with `from` the earlier.
+// Whether these are one bus's passes, with `from` the earlier and no break between them.
 spec fn Traffic.leads_to(self, from: Size, to: Size) -> Bool {
   from < to < @passes.size
     and @passes[from].bus == @passes[to].bus
+    and @passes[from].resumed == @passes[to].resumed
     and @passes[from].step < @passes[to].step
 }
 
@@ -77,6 +85,12 @@ proof fn passes_are_reported(pass: Pass, day: BusDay, stops: [Id], buses: [BusDa
   require every visit in day.visits { 0 <= visit.position < stops.size and visit.lap >= 1 }
   require any visit in day.visits { is_part_of(pass, visit, stops.size) }
   claim is_reported(pass, stops, buses)
+}
+
+proof fn no_break_between(a: Pass, b: Pass, buses: [BusDay]) {
+  require a.bus == b.bus, a.resumed == b.resumed
+  require knows_last_break(a, buses), knows_last_break(b, buses)
+  claim not takes_break(a, b, buses)
 }
 
 proof fn same_point_same_stop(a: Pass, b: Pass, stops: [Id]) {
