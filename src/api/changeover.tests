@@ -1,7 +1,7 @@
 // Routes where one service day ends in the second that the next opens.
 import json
 import server/scenarios { Reply, anonymous }
-import ./campus { departure, dispatcher, new_bus, post_events, with_server }
+import ./campus { arrival, departure, dispatcher, new_bus, post_events, with_server }
 
 with scenarios
 
@@ -107,6 +107,14 @@ test "a wait crosses one changeover at most" {
 test "a changeover into a day without events is a closing" {
   with_plans([plan([daily()])], () => {
     leave("gym", monday, "23:00 23:30")
+    expect last_hour() == ("900.0", 1800, 1800)
+  })
+}
+
+test "a changeover into a day with only arrivals is a closing" {
+  with_plans([plan([daily()])], () => {
+    leave("gym", monday, "23:30")
+    expect post_events(new_bus("b1"), [arrival("union", "12:00:00", tuesday)]).status() == 200
     expect last_hour() == ("900.0", 1800, 1800)
   })
 }

@@ -3,7 +3,8 @@ import ../diary { loop_stops }
 import ../driving { Leg, Trip, drive }
 import ../route { Plan }
 import ../service_day { Span }
-import ./campus { blue_loop, departure, dispatcher, new_bus, post_events, with_blue_loop }
+import ./campus { arrival, blue_loop, departure, dispatcher, new_bus, post_events, with_blue_loop }
+import ./changeover { hours, plan, with_plans }
 
 with scenarios
 
@@ -64,6 +65,27 @@ test "nights, weekends and days without events aren't gaps" {
 
     expect anonymous().get("{waits_path}?day=fri&day=sat").int_at("days_measured") == 1
     expect anonymous().get("{gaps_path}?date=2027-02-27").int_at("gaps.size") == 0
+  })
+}
+
+test "a day is only measured if a bus left a stop, even a full one" {
+  holiday = "2026-12-08"
+  (event, average, measured) = each(
+    (arrival("union", "12:00:00", holiday), "300.0", 1),
+    (departure("union", "12:00:00", date: holiday), "17250.0", 2),
+    (departure("union", "12:00:00", full: true, date: holiday), "17250.0", 2),
+  )
+
+  with_plans([plan([hours("mon tue wed thu fri sat sun", "08:00", "18:00")])], () => {
+    times = List.filled_by(60, n => "{(8 + (n + 1) / 6).zero_pad(2)}:{(n + 1) % 6}0")
+    leave_gym("b1", times.join(" "), date: "2026-12-07")
+    expect post_events(new_bus("b1"), [event]).status() == 200
+
+    report = anonymous().get("{waits_path}?from=2026-12-07&to={holiday}")
+    expect report.json_at("hours.0.average_wait_seconds") == average
+    expect report.int_at("days_measured") == measured
+    expect report.int_at("days_without_events") == 2 - measured
+    expect dispatcher().get("/routes/blue/laps?date={holiday}").int_at("laps.size") == 1
   })
 }
 
