@@ -84,9 +84,11 @@ fn World.is_planned(self, index: Int) -> Bool {
   @service(index) is not none and @days[index].quirk is :usual
 }
 
-fn World.has_events(self, index: Int) -> Bool {
+fn World.has_departures(self, index: Int) -> Bool {
   (start, end) = @service(index) else return false
-  @is_planned(index) and @reports.any(((at, _)) => start <= at <= end and @opening(index + 1) != at)
+  @is_planned(index) and @reports.any(((at, what)) => {
+    what is not :arrival and start <= at <= end and @opening(index + 1) != at
+  })
 }
 
 // Their wait is half a second less than `wait`.
@@ -94,10 +96,10 @@ data Rider { hour: Int, wait: Int, is_served: Bool, is_caught: Bool }
 
 // Someone for each second of the day.
 fn World.riders(self, index: Int) -> List<Rider> {
-  if not @has_events(index) { return [] }
-  (start, end) = @service(index) else panic("it has events")
+  if not @has_departures(index) { return [] }
+  (start, end) = @service(index) else panic("it has departures")
   var gives_up = end
-  if @service(index + 1) is some((opens, closes)) and opens == end and @has_events(index + 1) {
+  if @service(index + 1) is some((opens, closes)) and opens == end and @has_departures(index + 1) {
     gives_up = closes
   }
 
@@ -124,7 +126,7 @@ fn World.expect_waits(self, query: Str, asked: [Int]) {
   var by_hour = List.filled(24, List<Int>()), unserved = [0; 24], caught = [0; 24], all_caught = 0
   for index in asked {
     riders = @riders(index)
-    if @has_events(index) and riders.all(rider => rider.is_caught) { all_caught += 1 }
+    if @has_departures(index) and riders.all(rider => rider.is_caught) { all_caught += 1 }
     for rider in riders {
       if rider.is_caught {
         caught[rider.hour] += 1
@@ -159,11 +161,11 @@ fn World.expect_waits(self, query: Str, asked: [Int]) {
   }
 
   reply = anonymous().get("{waits_path}?{query}")
-  with_events = asked.count(index => @has_events(index))
-  expect reply.int_at("days_measured") == with_events - all_caught
+  with_departures = asked.count(index => @has_departures(index))
+  expect reply.int_at("days_measured") == with_departures - all_caught
   expect reply.int_at("days_in_outage") == all_caught
   expect reply.int_at("days_without_events")
-    == asked.count(index => @is_planned(index)) - with_events
+    == asked.count(index => @is_planned(index)) - with_departures
   expect reply.json_at("hours") == "[" + shown.join(",") + "]"
 }
 

@@ -92,8 +92,8 @@ fn gap(outages: [Outage], day: Int, from: Int, to: Int, ends_with_bus: Bool) -> 
 
 fn expect_waits(saved: [Report], outages: [Outage]) {
   reply = anonymous().get("/routes/blue/stops/gym/waits?from={dates[0]}&to={dates[1]}")
-  in_service = saved.filter(report => 0 <= report.second <= day_seconds)
-  days = Set.of(in_service.map(report => report.day))
+  left = saved.filter(report => report.kind is :departure and 0 <= report.second <= day_seconds)
+  days = Set.of(left.map(report => report.day))
   expect reply.int_at("days_without_events") == 2 - days.size
   expect reply.int_at("hours.size") == if days.is_empty() { 0 } else { 2 }
 
