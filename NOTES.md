@@ -19,19 +19,20 @@ None.
 13. Removing a route changes no answer about any other route.
 14. Putting a route never takes an accepted event's stop away, or leaves it before the first plan.
 15. No clump is blamed on a place, and no lap is timed, across a break.
+16. A day when no bus left a stop never counts in typical waits.
 
 ## Other rules
 Waits
 - A wait ends when a bus with room leaves, and not when it arrives. So a departure that's never posted makes a gap look longer than it was.
 - Riders who get no bus are counted as waiting until closing, or as README.md says for a changeover. The time in which they turned up is shown as unserved.
-- A day with no events is left out of typical waits, and counted beside them. An event in its opening or closing second is enough to have it measured, unless the next day opens in that same second.
+- A departure in a day's opening or closing second is enough to have it measured, unless the next day opens in that same second.
 - In rule 1, the buses are spaced evenly between the same first and last departures, less any gaps that are caught. A single hour may still gain from buses that bunch into it.
 - The time from opening to a stop's first bus is a gap. While a day is running, its last gap ends at the present, and counts as unserved.
 - Average waits are rounded up to a tenth of a second, and the even wait is rounded down.
 - Hours after midnight belong to the date and weekday when the service opened. A late night ends early if the next day opens.
 - An opening or closing time that the clock shows twice means the first. One that it skips means the moment of the jump.
 - A break in service that the clock jumps over takes no time, so it's a changeover.
-- A stop that no bus served is one gap from opening to closing. Typical waits only count it if the route had events that day.
+- A stop that no bus served is one gap from opening to closing. Typical waits only count it if a bus left another stop that day.
 
 Events
 - Times are kept to the whole second, and replies give them in UTC.
@@ -65,7 +66,7 @@ Outages
 - Its stops are checked when it's put, and shown in the order given. It keeps a stop that the route later loses.
 - Each outage catches by itself. So a span of no length, such as the gap between two buses that leave together, is caught strictly inside one, and not where two only touch.
 - A rider who gets no bus is only caught by an outage that starts before their wait is cut off, as at closing or the present.
-- Events in an outage still count for everything else: they end waits, and keep their day out of `days_without_events`. So a wait runs on through a changeover even into a day that's all in an outage.
+- Events in an outage still count for everything else: departures end waits, and keep their day out of `days_without_events`. So a wait runs on through a changeover even into a day that's all in an outage.
 - A `between` place is only caught at its `from` and its `to`, and not at the stops between them. Its buses entered it where `gap_before` was measured, whether that's arriving at `from` or leaving it.
 
 Limits

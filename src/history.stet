@@ -85,11 +85,16 @@ pub fn events_on(state: State, route_id: Str, day: ServiceDay) -> List<Event> {
   day.plan.stops.flat_map(stop => events_at(state, route_id, stop, day))
 }
 
-// An event in the second that the next day opens only shows that buses reported on that day.
-pub fn has_events(state: State, route_id: Str, day: ServiceDay) -> Bool {
-  last_second = if day.runs_into_next { day.span.end - 1 } else { day.span.end }
-  day.plan.stops.any(stop => {
-    since_opening = state.events.all().from((route_id, stop, day.span.start))
-    not since_opening.through((route_id, stop, last_second)).limit(1).keys().is_empty()
-  })
+// Whether any bus left a stop, full or not. A departure in the second that the next day opens only
+// shows that buses ran on that day.
+pub fn has_departures(state: State, route_id: Str, day: ServiceDay) -> Bool {
+  for stop in day.plan.stops {
+    for row in rows_at(state, route_id, stop, day) {
+      (_, _, at, _, kind_name) = row.key()
+      is_next_days = day.runs_into_next and at == day.span.end
+      if kind_name == Kind.departure.name and not is_next_days { return true }
+    }
+  }
+
+  false
 }

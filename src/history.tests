@@ -63,7 +63,7 @@ test "a day reads back just its own route's events, at its plan's stops" (
 
   found = events_on(state, "a1", day)
   expect found.size == expected.size and Set.of(found) == expected
-  expect has_events(state, "a1", day)
+  expect has_departures(state, "a1", day)
     == expected.any(event => event.kind is :departure and (event.at < 12 or not runs_into_next))
 
   pickups = found.filter(event => event.stop == "a" and event.kind is :departure and not event.full)

@@ -48,17 +48,17 @@ fn show_waits(
     route = route_with_stop(state, route_id, stop)
     period = query.resolve(route, now)
     planned = period.days.filter(day => day.plan.stops.has(stop))
-    with_events = planned.filter(day => history.has_events(state, route_id, day))
+    with_departures = planned.filter(day => history.has_departures(state, route_id, day))
     downtime = Downtime.at(stop, state.outages_on(route_id))
 
     var waits = Waits.new(), days_measured = 0
-    for day in with_events {
+    for day in with_departures {
       var events = history.events_at(state, route_id, stop, day), next_day: Span? = none
 
-      // A changeover counts as closing, unless the next day has this stop and some events.
+      // A changeover counts as closing, unless the next day has this stop and some departures.
       if day_after_changeover(route, day, now) is some(next)
           and next.plan.stops.has(stop)
-          and history.has_events(state, route_id, next) {
+          and history.has_departures(state, route_id, next) {
         next_day = next.span
         if history.first_pickup(state, route_id, stop, next) is some(bus) { events.push(bus) }
       }
@@ -71,8 +71,8 @@ fn show_waits(
       from: period.from,
       to: period.to,
       days_measured,
-      days_in_outage: with_events.size - days_measured,
-      days_without_events: planned.size - with_events.size,
+      days_in_outage: with_departures.size - days_measured,
+      days_without_events: planned.size - with_departures.size,
       hours: waits.typical(),
     }
   })
