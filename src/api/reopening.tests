@@ -124,6 +124,36 @@ test "a bus that arrives again after more than a minute is on another lap" {
   })
 }
 
+fn both_at_library(times: Str) -> List<Text> {
+  times.words().list().flat_map(at => [arrives("library", at), leaves("library", at)])
+}
+
+test "a bus that keeps reopening its doors in the very second of leaving is on one visit" {
+  (reopens, left) =
+    each(("08:05:00 08:07:00", "08:09:00"), ("08:05:00 08:07:00 08:09:00", "08:11:00"))
+  with_one_hour(() => {
+    post("b1", [
+      leaves("union", "08:00:00"),
+      arrives("gym", "08:12:00"),
+      arrives("union", "08:20:00"),
+    ])
+    post("b1", both_at_library(reopens) + [leaves("library", left)])
+    laps = report("laps")
+    expect laps.int_at("laps.size") == 1 and laps.int_at("laps.0.seconds") == 1200
+    expect laps.int_at("laps.0.visits.size") == 3
+    expect laps.text_at("laps.0.visits.1.departed") == "{date}T{left}.000Z"
+    expect between_buses("library") == "null"
+  })
+}
+
+test "a bus that only ever arrives and leaves in one second makes a visit each time" {
+  with_one_hour(() => {
+    post("b1", both_at_library("08:05:00 08:25:00"))
+    expect report("laps").int_at("laps.size") == 2
+    expect between_buses("library") == "1200.0 600.0 600.0"
+  })
+}
+
 test "a clump that forms while the doors are open again is blamed on that stop" {
   with_one_hour(() => {
     hold_at_library("08:05:40")
