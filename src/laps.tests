@@ -120,8 +120,8 @@ table Pause | seconds: Int {
   longer    | 61
 }
 
-// With a `hold`, the bus arrives again in the second that it leaves, and stays that long.
-data Dash { hop: Hop, drive: Pause, reports_arriving: Bool, dwell: Pause, hold: Pause? }
+// For each of its `holds`, the bus arrives again in the second that it leaves, and stays that long.
+data Dash { hop: Hop, drive: Pause, reports_arriving: Bool, dwell: Pause, holds: List<Pause> }
 
 test "a bus has just the visits and laps that it drove, though its reports share seconds" (
   dashes: List<Dash>,
@@ -142,9 +142,11 @@ test "a bus has just the visits and laps that it drove, though its reports share
     if dash.reports_arriving { diary.add(" {stop}:{clock}-") }
     clock += dash.dwell.seconds
     diary.add(" {stop}:-{clock}")
-    if dash.hold is some(hold) {
-      diary.add(" {stop}:{clock}-{clock + hold.seconds}")
-      clock += hold.seconds
+    for earlier, hold in dash.holds {
+      // A later hold of no length can look just like coming round again, as README.md says.
+      seconds = if earlier == 0 { hold.seconds } else { max(hold.seconds, 1) }
+      diary.add(" {stop}:{clock}-{clock + seconds}")
+      clock += seconds
     }
 
     driven.push((1 + distance / 4, distance % 4, clock))
