@@ -51,7 +51,7 @@ Laps and clumps
 - A new lap begins when a bus visits a stop that's no further along the loop than its last one.
 - Reporting a stop again within 60 seconds of leaving it is the same visit. A bus that reports arriving is standing there until it next leaves or reports another stop, however long that takes.
 - A visit keeps its first arrival and its last departure. If it begins with a departure, its arrival is null, even if the bus arrives again.
-- If a bus arrives at a stop and leaves it in the same second, it arrived first. But it left and arrived again if it was already standing there, or if its next report is leaving that stop over a minute later.
+- If a bus arrives at a stop and leaves it in the same second, it arrived first. But it left and arrived again if it was already standing there, or if its next report is leaving that stop over a minute later. That report may come with an arrival too, as README.md says under Visits.
 - Stops that a bus reports in the same second are taken in the order of the loop. That starts from a visit that may not have ended, or else from the stop after its last one, and for its first reports of the day, from the first stop.
 - A lap's time runs from leaving the first stop to arriving there again, and is null unless both were reported. It's also null if it's caught at the first stop of that day's plan.
 - Breaks go by the events that a day's reports use, so a report on another route, or at a stop that isn't in the plan, doesn't shorten one. A reopening does.

@@ -21,7 +21,13 @@ pub fn drive(bus: Str, legs: [Leg]) -> Trip {
     distance += leg.hop
     clock += Int(leg.drive) + if leg.hop == 4 { 61 } else { 1 }
     arrival = Event { bus, stop: loop_stops[distance % 4], kind: :arrival, at: clock, full: false }
-    events = reports(arrival, leg)
+
+    // If it passed through this same stop last, doing so again and then reopening would give the
+    // very reports of one visit with holds, and README.md says that they're read as that.
+    just_passed = trip.events.last_items(2) is [came, went] and came.at == went.at
+    is_unclear = leg.hop == 4 and just_passed and not leg.reopenings.is_empty()
+    events =
+      reports(arrival, if is_unclear { Leg { ..leg, dwell: max(leg.dwell, 1) } } else { leg })
     departures = events.filter(event => event.kind is :departure)
     trip.stays.push(Stay { distance, arrived: clock, departures })
     clock = events[events.size - 1].at

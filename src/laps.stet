@@ -117,21 +117,36 @@ fn in_road_order(positions: Map<Text, Int>, events: [Event]) -> List<Event> {
 
   var ordered = List<Event>()
   seconds = events.chunks_by(event => event.at)
+  ahead = without_reopenings(seconds)
   for index, same_second in seconds {
     spec done = seconds[..index].flat_map(run => run)
 
     invariant is_permutation(ordered, done)
     invariant ordered.size == done.size and every i in 0..done.size { ordered[i].at == done[i].at }
 
-    next = seconds.get(index + 1) else []
+    next = ahead.get(index + 1) else []
     ordered.append(order_second(positions, ordered.last(), same_second, next))
   }
 
   ordered
 }
 
+// A second that has just an arrival and a departure at one stop counts as that departure alone, if
+// the next one counts as a departure from there alone. So a hold is seen through any reopenings.
+fn without_reopenings(seconds: [[Event]]) -> List<[Event]> {
+  var counted = seconds.map(events => events)
+  for index in reverse 1..seconds.size {
+    events = seconds[index - 1]
+    if events is [a, b] and a.stop == b.stop and only_leaves(counted[index], a.stop) {
+      counted[index - 1] = if a.kind is :departure { events[..1] } else { events[1..] }
+    }
+  }
+
+  counted
+}
+
 // The clock can't order these, so take them in the order that the bus would reach them. `next` are
-// the events of the next second that has any.
+// the events that count in the next second that has any.
 fn order_second(
   positions: Map<Text, Int>,
   previous: read Event?,
@@ -167,9 +182,11 @@ fn stops_ahead(positions: Map<Text, Int>, from: Int, event: Event) -> Int {
 
 // Whether the bus leaves the event's stop over a minute after it, without arriving there again.
 fn ends_hold(next: [Event], event: Event) -> Bool {
-  next.filter(later => later.stop == event.stop) is [only]
-    and only.kind is :departure
-    and only.at - event.at > reopening_seconds
+  only_leaves(next, event.stop) and next[0].at - event.at > reopening_seconds
+}
+
+fn only_leaves(events: [Event], stop: Str) -> Bool {
+  events.filter(event => event.stop == stop) is [only] and only.kind is :departure
 }
 
 fn visits_from(

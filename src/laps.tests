@@ -56,6 +56,13 @@ test "reopening in the very second of leaving adds no lap, even if the bus wasn'
   expect laps_of("{before} b:-30 b:30-200 c:300-") == [("bc", none)]
 }
 
+test "arriving and leaving in one second, time after time, is one visit if a lone departure ends it" {
+  expect laps_of("b:0-0 b:120-120 b:-121") == [("b", none)]
+  expect laps_of("b:0-0 b:120-120") == [("b", none), ("b", none)]
+  expect laps_of("b:0-0 b:120-120 c:-300") == [("b", none), ("bc", none)]
+  expect day_of("b:0-0 b:60-60 b:-200").visits.map(visit => visit.arrived) == [0]
+}
+
 test "a stop that the bus left long ago is a lap ahead of it, even within one second" {
   expect laps_of("a:-0 d:600-600 a:600-610 b:700-") == [("ad", 600), ("ab", none)]
 }
