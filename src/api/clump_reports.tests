@@ -1,5 +1,6 @@
 import server/scenarios { anonymous }
 import ./campus { arrival, blue_loop, departure, dispatcher, new_bus, post_events, with_blue_loop }
+import ./changeover { hours, plan, with_plans }
 
 with scenarios
 
@@ -44,6 +45,43 @@ test "the place where the most clumps formed is listed first" {
     expect dispatcher().get("/routes/blue/hotspots").json_at("hotspots")
       == `[{"place":{"kind":"stop","stop":"library"},"clumps_formed":2,"joins":0},`
         + `{"place":{"kind":"stretch","from":"union","to":"library"},"clumps_formed":1,"joins":1}]`
+  })
+}
+
+test "a bus that meets two others in one second met the first where it was first" {
+  stops = each("union library gym", "library gym union", "gym union library")
+  date = "2026-12-07"
+  with_plans([plan([hours("mon", "08:00", "18:00")], stops: stops)], () => {
+    for (bus, reached_gym, left_gym, reached_union) in [
+      ("b1", "08:00:00", "08:09:30", "08:10:30"),
+      ("b2", "08:05:00", "08:10:00", "08:10:00"),
+      ("b3", "", "08:05:00", "08:09:45"),
+    ] {
+      var events: List<Text> = [
+        departure("gym", left_gym, date: date),
+        arrival("union", reached_union, date),
+      ]
+      if reached_gym != "" { events.push(arrival("gym", reached_gym, date)) }
+      expect post_events(new_bus(bus), events).status() == 200
+    }
+
+    at_gym = `{"place":{"kind":"stop","stop":"gym"},`
+    on_road = `{"place":{"kind":"stretch","from":"gym","to":"union"},`
+    report = dispatcher().get("/routes/blue/clumps?date={date}")
+    expect report.int_at("clumps.size") == 1
+    expect report.json_at("clumps.0.origin")
+      == at_gym
+        + `"at":"2026-12-07T08:10:00.000Z","leader":"b1","follower":"b2",`
+        + `"gap_before":300,"gap_after":30,"in_outage":false}`
+
+    expect report.json_at("clumps.0.joins")
+      == "["
+        + on_road
+        + `"at":"2026-12-07T08:10:00.000Z","leader":"b3","follower":"b2",`
+        + `"gap_before":300,"gap_after":15,"in_outage":false}]`
+
+    expect dispatcher().get("/routes/blue/hotspots?to={date}").json_at("hotspots")
+      == "[" + at_gym + `"clumps_formed":1,"joins":0},` + on_road + `"clumps_formed":0,"joins":1}]`
   })
 }
 
