@@ -60,6 +60,7 @@ Laps and clumps
 - If a bus arrives again after its visit's last departure, clumps treat that visit's departure as missing.
 - A sighting lists a bus each time that it goes by, but the bus can only join the first time. After that, it's only followed back with the buses that went by since it last did.
 - Clumps that merge are one clump, with the older origin. The other's origin is among its joins.
+- Origins, joins and sightings that share a second are in the order of the road, along the shortest part of the loop that holds them and what their buses drove in that second. Of two parts that are as short, it's the one whose first stop has the lower id. So it doesn't depend on which stop is listed first.
 
 Outages
 - An outage's times are cut to the whole second before `end` is compared with `start`. They may be before the route's first plan.

@@ -11,6 +11,7 @@ import ./laps { BusDay, Visit, has_no_bus_twice }
 import ./route { Id }
 import ./service_day { Span }
 import ./stays { are_visits_of, has_break, is_unbroken_since }
+import ./ties { Mark, sort_marked }
 
 part blame, proofs/clumps
 
@@ -96,10 +97,10 @@ pub fn find_clumps(stops: [Id], clump_seconds: Int, buses: [BusDay]) -> List<Clu
   claim every clump in result { clump.is_fair(stops, clump_seconds, buses) }
 
   traffic = Traffic.new(stops, clump_seconds, buses)
-  var linked = UnionFind.new(), meetings = List.filled(traffic.runs.size, List<Meeting>())
+  var linked = UnionFind.new(), meetings = List.filled(traffic.runs.size, List<(Mark, Meeting)>())
   for index, run in traffic.runs {
     invariant every found in meetings {
-      every meeting in found { meeting.is_fair(stops, clump_seconds, buses) }
+      every met in found { met.1.is_fair(stops, clump_seconds, buses) }
     }
 
     for rank in 1..run.size {
@@ -112,11 +113,14 @@ pub fn find_clumps(stops: [Id], clump_seconds: Int, buses: [BusDay]) -> List<Clu
       is_new = earlier_runs.is_empty()
         and run[..rank].find_last_where(pass => traffic.is_same_bus(pass, follower)) is none
 
-      if is_new { meetings[index].push(traffic.meeting(leader, follower)) }
+      if is_new {
+        mark = traffic.mark(follower, [leader, follower])
+        meetings[index].push((mark, traffic.meeting(leader, follower)))
+      }
     }
   }
 
-  var runs_by_clump = Map<Size, List<Size>>(), clumps = List<Clump>()
+  var runs_by_clump = Map<Size, List<Size>>(), clumps = List<(Mark, Clump)>()
   for index, run in traffic.runs {
     if run.any(pass => not traffic.is_same_bus(pass, run[0])) {
       runs_by_clump.get_or_insert(linked.find(index), []).push(index)
@@ -124,27 +128,30 @@ pub fn find_clumps(stops: [Id], clump_seconds: Int, buses: [BusDay]) -> List<Clu
   }
 
   for _, runs in runs_by_clump {
-    invariant every clump in clumps { clump.is_fair(stops, clump_seconds, buses) }
+    invariant every formed in clumps { formed.1.is_fair(stops, clump_seconds, buses) }
 
-    clumps.push(
-      Clump.of(runs.flat_map(run => meetings[run]), runs.map(run => traffic.sighting(run)))
-    )
+    clumps.push(traffic.clump(runs, runs.flat_map(run => meetings[run])))
   }
 
-  clumps.sort_by(clump => clump.origin.at)
-  clumps
+  sort_marked(stops, edit clumps)
+  clumps.map(formed => formed.1)
 }
 
-fn Clump.of(take meetings: List<Meeting>, take sightings: List<Sighting>) -> Clump {
+// Returns the clump with its origin's mark.
+fn Traffic.clump(self, runs: [Size], take meetings: List<(Mark, Meeting)>) -> (Mark, Clump) {
   require not meetings.is_empty()  // Links only lead back in time, so they end at a meeting.
-  claim (old meetings).has(result.origin)
-    and every join in result.joins { (old meetings).has(join) }
+  claim (any met in old meetings { met.1 == result.1.origin }) and every join in result.1.joins {
+    any met in old meetings { met.1 == join }
+  }
 
-  meetings.sort_by(meeting => meeting.at)
-  sightings.sort_by(sighting => sighting.at)
+  var seen = runs.map(run => (@mark(@runs[run][0], @runs[run]), run))
+  sort_marked(@stops, edit seen)
+  sightings = seen.map(((_, run)) => @sighting(run))
   buses = Set.of(sightings.flat_map(sighting => sighting.buses)).keys().sorted()
-  origin = meetings.remove(0)
-  Clump { buses, origin, joins: meetings, sightings }
+
+  sort_marked(@stops, edit meetings)
+  (formed, origin) = meetings.remove(0)
+  (formed, Clump { buses, origin, joins: meetings.map(met => met.1), sightings })
 }
 
 fn Traffic.new(stops: [Id], clump_seconds: Int, buses: [BusDay]) -> Traffic {
@@ -376,6 +383,26 @@ fn Traffic.place_between(self, apart: Pass, together: Pass) -> Place {
     :arrival => :stretch(stretch)
     :departure => :stop(AtStop { stop: stretch.to })
   }
+}
+
+// The time and point of a pass, and the furthest that any of `together` came to it in that second.
+fn Traffic.mark(self, index: Size, together: [Size]) -> Mark {
+  pass = @passes[index]
+  var driven = 0
+  for other in together {
+    if @passes[other].at == pass.at { driven = max(driven, @steps_in_second(other)) }
+  }
+
+  Mark { at: pass.at, point: pass.step % @steps_per_lap(), driven }
+}
+
+fn Traffic.steps_in_second(self, last: Size) -> Int {
+  var first = last
+  while @previous_pass(first) is some(earlier) and @passes[earlier].at == @passes[last].at {
+    first = earlier
+  }
+
+  @passes[last].step - @passes[first].step
 }
 
 fn Traffic.sighting(self, run: Size) -> Sighting {
