@@ -1,6 +1,7 @@
 #!/usr/bin/env python3
 """Fills routes to their daily quota, kills the built server, and reads every report back.
-Then it does the same with as many outages as a route holds, and tries to remove routes.
+Then it does the same with as many outages as a route holds, and tries to remove routes. Last, it
+corrects the largest route, and reads days of nothing but reopenings or arrivals.
 
 The argument is how many days to fill, which is 2 unless it's given.
 """
@@ -170,5 +171,50 @@ def reuse_id():
     assert call("GET", "/routes/long/outages")["outages"] == []
 
 
-for work in [fill, read_back, mark_outages, remove_routes, reuse_id, read_with_outages]:
+def post_all(route, bus, events):
+    key = call("POST", f"/buses/{bus}/key", status=201)["key"]
+    for start in range(0, len(events), 1000):
+        call("POST", f"/routes/{route}/events", {"events": events[start:start + 1000]}, key)
+
+
+def reported(stop, kind, day, second):
+    at = FIRST + timedelta(days=day, seconds=second)
+    return {"stop": stop, "kind": kind, "at": at.isoformat(), "full": False}
+
+
+def correct_plans():
+    """500 plans of 100 stops of their own, with an event at each, so a put searches them all."""
+    def route(first_day, stop_count=100):
+        plans = [
+            {
+                "starts": str(FIRST.date() + timedelta(days=first_day + n)),
+                "stops": [f"s{100 * n + stop}" for stop in range(stop_count if n == 499 else 100)],
+                "hours": [],
+            }
+            for n in range(500)
+        ]
+        return {"name": "widest", "time_zone": "UTC", "plans": plans}
+
+    call("PUT", "/routes/widest", route(0), status=201)
+    for bus in range(10):
+        post_all("widest", f"b{bus}", [reported(f"s{5000 * bus + n}", "arrival", 1, n) for n in range(5000)])
+    for body in [route(2), route(1, stop_count=99)]:
+        assert call("PUT", "/routes/widest", body, status=409)["error"] == "route_has_events"
+    call("PUT", "/routes/widest", route(1))
+
+
+def stand_still():
+    """On the first day ten buses keep reopening in the second of leaving, and then they only arrive."""
+    call("PUT", "/routes/parked", call("GET", "/routes/shortest"), status=201)
+    for bus in range(10):
+        pairs = [reported("s1", kind, 0, 34 * n) for n in range(2499) for kind in ["arrival", "departure"]]
+        arrivals = [reported("s0", "arrival", day, 1 + n) for day in range(1, DAYS) for n in range(5000)]
+        post_all("parked", f"b{bus}", pairs[:2] + pairs[4:] + [reported("s1", "departure", 0, 86_000)] + arrivals)
+    period = f"from={FIRST.date()}&to={FIRST.date() + timedelta(days=DAYS - 1)}"
+    waits = report(f"/routes/parked/stops/s1/waits?{period}", token=None)
+    assert (waits["days_measured"], waits["days_without_events"]) == (1, DAYS - 1)
+    assert [len(lap["visits"]) for lap in report(f"/routes/parked/laps?date={FIRST.date()}")["laps"]] == [1] * 10
+
+
+for work in [fill, read_back, mark_outages, remove_routes, reuse_id, read_with_outages, correct_plans, stand_still]:
     run_then_kill(work)
