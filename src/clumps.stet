@@ -366,8 +366,8 @@ fn Traffic.meeting(self, leader: Size, follower: Size) -> Meeting {
       )
       same_point_same_stop(@passes[a], @passes[b], @stops)
       prove (@passes[a].at - @passes[b].at).abs() > @clump_seconds
-      no_break_between(@passes[a], @passes[leader], @buses)
-      no_break_between(@passes[b], pass, @buses)
+      no_break_between(@passes[a], @passes[leader], @buses)  // for the leader
+      no_break_between(@passes[b], pass, @buses)             // and for the follower
       prove crosses(meeting.place, @passes[a], @passes[leader], @stops, @buses)
       prove crosses(meeting.place, @passes[b], pass, @stops, @buses)
     }
