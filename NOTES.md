@@ -11,7 +11,7 @@ None.
 5. A clump is only blamed on a stop or a stretch that its buses entered apart and left together.
 6. An event that was accepted is never lost, and posting it late or twice changes nothing.
 7. Only a bus can post its events, and only dispatchers can change or remove routes, issue keys or follow buses.
-8. Reopening the doors within a minute never adds a lap.
+8. Reopening the doors within a minute never adds a lap. README.md gives the limit for reports that can be read either way.
 9. One visit to a stop is one bus in `between_buses`, however often its doors open.
 10. An outage only leaves riders out: exactly those whose wait it catches. It changes nobody else's wait, and an hour's measured and outage seconds add up to what's measured without outages.
 11. Removing an outage gives the very answers I'd have had if I'd never marked it.
