@@ -4,7 +4,7 @@ import server/access_test { Customer }
 import server/request_search
 import server/scenarios { Reply, anonymous }
 import server/two_worlds
-import ./api/campus { departure, dispatcher, new_bus, post_events, with_blue_loop }
+import ./api/campus { departure, dispatcher, new_bus, post_events, put_route, with_blue_loop }
 
 with scenarios
 
@@ -25,7 +25,7 @@ fn mark_outage(id: Str, reason: Str) -> Reply {
 
 fn set_up_bus(name: Str) -> Customer {
   for days in [`"tue"`, `"wed"`, `"thu"`, `"sat"`, `"fri","sat"`] {
-    _ = dispatcher().put("/routes/owl", night_owl.replace(`"fri","sat"`, days))
+    _ = put_route(night_owl.replace(`"fri","sat"`, days), "owl")
   }
 
   bus = new_bus(name)

@@ -92,14 +92,14 @@ test "a service that never closes counts every second of a year once" {
   expect reached - first.span.start == 365 * 86_400
 }
 
-// The date that follows `date` without a break.
+// The date that follows `date` without a pause.
 fn changes_over_to(route: Route, date: Str) -> Text? {
   day = day_of(route, date) else panic("it has service")
   now = time.parse("2030-01-01T00:00:00Z") else panic("a time")
   day_after_changeover(route, day, now).map(next => next.date.text())
 }
 
-test "a break that the clock jumps over is a changeover" {
+test "a pause in service that the clock jumps over is a changeover" {
   chicago = route_with(plan("2027-01-01", [("sat", "20:00", "02:00"), ("sun", "03:00", "09:00")]))
   expect changes_over_to(chicago, "2027-03-06") is none
   expect changes_over_to(chicago, "2027-03-13") == "2027-03-14"

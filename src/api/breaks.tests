@@ -1,15 +1,10 @@
 // What the reports make of a bus that goes over an hour without reporting.
 import server/scenarios { Reply }
-import ./campus { arrival, departure, dispatcher, new_bus, post_events }
-import ./changeover { hours, plan, with_plans }
+import ./campus { arrival, departure, dispatcher, new_bus, post_events, with_daily_hours }
 
 with scenarios
 
 const date = "2026-12-07"
-
-fn with_long_day(scene: fn()) {
-  with_plans([plan([hours("mon tue wed thu fri sat sun", "08:00", "18:00")])], scene)
-}
 
 fn arrives(stop: Str, at: Str) -> Text { arrival(stop, at, date) }
 fn leaves(stop: Str, at: Str) -> Text { departure(stop, at, date: date) }
@@ -27,7 +22,7 @@ fn come_back(left_union: Str, left_gym: Str) {
 
 test "a bus that's back from a break is first seen, and its lap has no time" {
   (left_union, left_gym) = each(("09:50:00", "10:00:20"), ("13:50:00", "14:00:29"))
-  with_long_day(() => {
+  with_daily_hours("08:00", "18:00", () => {
     come_back(left_union, left_gym)
     expect report("clumps").int_at("clumps.size") == 1
     expect report("clumps").json_at("clumps.0.origin")
@@ -42,7 +37,7 @@ test "a bus that's back from a break is first seen, and its lap has no time" {
 }
 
 test "an hour exactly is a delay, and not a break" {
-  with_long_day(() => {
+  with_daily_hours("08:00", "18:00", () => {
     come_back("13:50:00", "14:00:30")
     clumps = report("clumps")
     expect clumps.json_at("clumps.0.origin.place") == `{"kind":"stretch","from":"gym","to":"union"}`
@@ -52,7 +47,7 @@ test "an hour exactly is a delay, and not a break" {
 }
 
 test "a break at a stop isn't blamed on it, and leaves the visit whole and the next lap timed" {
-  with_long_day(() => {
+  with_daily_hours("08:00", "18:00", () => {
     post("b1", [arrives("gym", "10:00:00"), leaves("gym", "14:55:30")])
     post("b2", [arrives("gym", "14:54:00"), leaves("gym", "14:55:00")])
     clumps = report("clumps")

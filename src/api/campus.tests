@@ -1,34 +1,85 @@
-// What the scenes share. Each one starts on Monday 2027-03-01, just after 09:00 UTC.
+// What the scenes share. A helper that a second file needs belongs here.
 import json
 import server/scenarios { Reply, TestClient, as_user }
 import ../main
 
-const token = "a-token-only-for-tests"
+// Each scene starts on this Monday, just after 09:00 UTC.
+pub const today = "2027-03-01"
 
-pub fn with_server(scene: fn()) {
-  scenarios.run(main.main, settings: ["DISPATCHER_TOKENS=dana:{token}"], scene)
-}
+// Three days that are long over.
+pub const monday = "2026-12-07"
+pub const tuesday = "2026-12-08"
+pub const wednesday = "2026-12-09"
+
+// Callers
+
+const token = "a-token-only-for-tests"
 
 pub fn dispatcher() -> TestClient {
   as_user("dana").with_header("authorization", "Bearer {token}")
 }
 
-pub const blue_loop = `{"name":"Blue Loop","time_zone":"UTC","plans":[{"starts":"2027-01-01",`
-  + `"stops":["union","library","gym"],`
-  + `"hours":[{"days":["mon","tue","wed","thu","fri"],"opens":"08:00","closes":"10:00"}]}]}`
-
-// Runs a scene on a server that has the route "blue".
-pub fn with_blue_loop(scene: fn()) {
-  with_server(() => {
-    expect dispatcher().put("/routes/blue", blue_loop).status() == 201
-    scene()
-  })
-}
-
+// Issues the bus a key, which replaces any that it had.
 pub fn new_bus(id: Str) -> TestClient {
   key = dispatcher().post("/buses/{id}/key", "").text_at("key")
   as_user(id).with_header("authorization", "Bearer {key}")
 }
+
+// Routes
+
+pub const blue_loop = `{"name":"Blue Loop","time_zone":"UTC","plans":[{"starts":"2026-12-01",`
+  + `"stops":["union","library","gym"],`
+  + `"hours":[{"days":["mon","tue","wed","thu","fri"],"opens":"08:00","closes":"10:00"}]}]}`
+
+pub fn hours(days: Str, opens: Str, closes: Str) -> Text {
+  json.object().put("days", days.words().list()).put("opens", opens).put("closes", closes).finish()
+}
+
+pub fn daily(opens: Str, closes: Str) -> Text {
+  hours("mon tue wed thu fri sat sun", opens, closes)
+}
+
+pub fn plan(week: [Text], starts: Str = "2026-12-01", stops: Str = "union library gym") -> Text {
+  json.object()
+    .put("starts", starts)
+    .put("stops", stops.words().list())
+    .put("hours", week.map(listed => json.decode<json.RawJson>(listed)))
+    .finish()
+}
+
+pub fn route_json(plans: [Text], time_zone: Str = "UTC", name: Str = "Blue Loop") -> Text {
+  json.object()
+    .put("name", name)
+    .put("time_zone", time_zone)
+    .put("plans", plans.map(listed => json.decode<json.RawJson>(listed)))
+    .finish()
+}
+
+pub fn put_route(body: Str, route_id: Str = "blue") -> Reply {
+  dispatcher().put("/routes/{route_id}", body)
+}
+
+// Scenes. All but `with_server` begin with the route "blue", which other helpers default to.
+
+pub fn with_server(scene: fn()) {
+  scenarios.run(main.main, settings: ["DISPATCHER_TOKENS=dana:{token}"], scene)
+}
+
+fn with_route(body: Str, scene: fn()) {
+  with_server(() => {
+    expect put_route(body).status() == 201
+    scene()
+  })
+}
+
+pub fn with_blue_loop(scene: fn()) { with_route(blue_loop, scene) }
+pub fn with_plans(plans: [Text], scene: fn()) { with_route(route_json(plans), scene) }
+
+pub fn with_daily_hours(opens: Str, closes: Str, scene: fn()) {
+  with_plans([plan([daily(opens, closes)])], scene)
+}
+
+// Events
 
 // `at` is a time on the scene's first day, such as "08:10:00", unless `date` is given.
 pub fn departure(stop: Str, at: Str, full: Bool = false, date: Str = "2027-03-01") -> Text {
@@ -47,3 +98,8 @@ pub fn arrival(stop: Str, at: Str, date: Str = "2027-03-01") -> Text {
 pub fn post_events(bus: TestClient, events: [Text]) -> Reply {
   bus.post("/routes/blue/events", `{"events":[` + events.join(",") + "]}")
 }
+
+// Reports
+
+pub const waits_path = "/routes/blue/stops/gym/waits"
+pub const gaps_path = "/routes/blue/stops/gym/gaps"

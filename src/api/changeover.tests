@@ -1,36 +1,13 @@
 // Routes where one service day ends in the second that the next opens.
-import json
 import server/scenarios { Reply, anonymous }
-import ./campus { arrival, departure, dispatcher, new_bus, post_events, with_server }
+import ./campus {
+  arrival, daily, departure, dispatcher, hours, monday, new_bus, plan, post_events, tuesday,
+  waits_path, wednesday, with_daily_hours, with_plans,
+}
 
 with scenarios
 
-const monday = "2026-12-07"
-const tuesday = "2026-12-08"
-const wednesday = "2026-12-09"
-pub const waits_path = "/routes/blue/stops/gym/waits"
-
-pub fn hours(days: Str, opens: Str, closes: Str) -> Text {
-  json.object().put("days", days.words().list()).put("opens", opens).put("closes", closes).finish()
-}
-
-fn daily(closes: Str = "00:00") -> Text { hours("mon tue wed thu fri sat sun", "00:00", closes) }
-
-pub fn plan(week: [Text], starts: Str = "2026-12-01", stops: Str = "union library gym") -> Text {
-  json.object()
-    .put("starts", starts)
-    .put("stops", stops.words().list())
-    .put("hours", week.map(listed => json.decode<json.RawJson>(listed)))
-    .finish()
-}
-
-pub fn with_plans(plans: [Text], scene: fn()) {
-  with_server(() => {
-    route = `{"name":"Owl","time_zone":"UTC","plans":[` + plans.join(",") + "]}"
-    expect dispatcher().put("/routes/blue", route).status() == 201
-    scene()
-  })
-}
+fn with_endless_service(scene: fn()) { with_daily_hours("00:00", "00:00", scene) }
 
 fn leave(stop: Str, date: Str, times: Str, full: Bool = false) {
   events = times.words().map(at => departure(stop, "{at}:00", full, date))
@@ -56,7 +33,7 @@ const served_next_day = `"average_wait_seconds":1800.0,"median_wait_seconds":180
   + `"measured_seconds":3600,"unserved_seconds":0,"outage_seconds":0}`
 
 test "a rider waits through a changeover for the next day's first bus" {
-  with_plans([plan([daily()])], () => {
+  with_endless_service(() => {
     leave("gym", monday, "23:00 23:30")
     leave("gym", tuesday, "00:30")
     report = waits_on(monday)
@@ -75,7 +52,7 @@ test "a rider waits through a changeover for the next day's first bus" {
 
 test "a changeover doesn't reward bunching" {
   (minutes, figures) = each((["29", "31"], ("1684.0", 3480, 0)), (["00", "30"], ("900.0", 1800, 0)))
-  with_plans([plan([daily()])], () => {
+  with_endless_service(() => {
     for date in [monday, tuesday] {
       for hour in 0..24 {
         leave("gym", date, minutes.map(minute => "{hour.zero_pad(2)}:{minute}").join(" "))
@@ -87,7 +64,7 @@ test "a changeover doesn't reward bunching" {
 }
 
 test "a full bus after a changeover ends no wait" {
-  with_plans([plan([daily()])], () => {
+  with_endless_service(() => {
     leave("gym", monday, "23:00 23:30")
     leave("gym", tuesday, "00:30", full: true)
     leave("gym", tuesday, "01:00")
@@ -96,7 +73,7 @@ test "a full bus after a changeover ends no wait" {
 }
 
 test "a wait crosses one changeover at most" {
-  with_plans([plan([daily()])], () => {
+  with_endless_service(() => {
     leave("gym", monday, "23:00 23:30")
     leave("library", tuesday, "00:30")
     leave("gym", wednesday, "00:10")
@@ -105,14 +82,14 @@ test "a wait crosses one changeover at most" {
 }
 
 test "a changeover into a day without events is a closing" {
-  with_plans([plan([daily()])], () => {
+  with_endless_service(() => {
     leave("gym", monday, "23:00 23:30")
     expect last_hour() == ("900.0", 1800, 1800)
   })
 }
 
 test "a changeover into a day with only arrivals is a closing" {
-  with_plans([plan([daily()])], () => {
+  with_endless_service(() => {
     leave("gym", monday, "23:30")
     expect post_events(new_bus("b1"), [arrival("union", "12:00:00", tuesday)]).status() == 200
     expect last_hour() == ("900.0", 1800, 1800)
@@ -121,7 +98,7 @@ test "a changeover into a day with only arrivals is a closing" {
 
 test "an event in a changeover's second counts for the day that opens" {
   (date, figures) = each((tuesday, ("44100.0", 88_200, 1800)), (wednesday, ("900.0", 1800, 1800)))
-  with_plans([plan([daily()])], () => {
+  with_endless_service(() => {
     leave("gym", monday, "23:00 23:30")
     leave("library", date, "00:00")
     expect last_hour() == figures
@@ -129,7 +106,8 @@ test "an event in a changeover's second counts for the day that opens" {
 }
 
 test "a changeover into a plan without the stop is a closing" {
-  with_plans([plan([daily()]), plan([daily()], tuesday, "union library")], () => {
+  all_day = daily("00:00", "00:00")
+  with_plans([plan([all_day]), plan([all_day], tuesday, "union library")], () => {
     leave("gym", monday, "23:00 23:30")
     leave("gym", tuesday, "00:30")
     leave("library", tuesday, "00:40")
@@ -137,9 +115,9 @@ test "a changeover into a plan without the stop is a closing" {
   })
 }
 
-test "a break in service is a closing, however short" {
+test "a pause in service is a closing, however short" {
   (closes, average, seconds) = each(("23:59", "885.3", 1740), ("23:59:59", "899.8", 1799))
-  with_plans([plan([daily(closes)])], () => {
+  with_daily_hours("00:00", closes, () => {
     leave("gym", monday, "23:00 23:30")
     leave("gym", tuesday, "00:30")
     expect last_hour() == (average, 1800, seconds)
@@ -157,7 +135,7 @@ test "a late night that's cut short by the next day ends in a changeover" {
 }
 
 test "a clump that runs through a changeover is first seen on the next day" {
-  with_plans([plan([daily()])], () => {
+  with_endless_service(() => {
     for (bus, left_union) in [("b1", "23:40:00"), ("b2", "23:50:00")] {
       events = [
         departure("union", left_union, date: monday),

@@ -1,12 +1,11 @@
 // Compares the hourly waits with those of a rider for every second of four days. Each day may be
-// short or last all night, and may end in a changeover, a break or the present. It may have an
+// short or last all night, and may end in a changeover, a pause or the present. It may have an
 // outage.
 import json
 import time
 import server/scenarios { anonymous, move_clock }
 import ../spacing { Seconds }
-import ./campus { departure, dispatcher, new_bus, post_events }
-import ./changeover { hours, plan, waits_path, with_plans }
+import ./campus { departure, dispatcher, hours, new_bus, plan, post_events, waits_path, with_plans }
 
 with scenarios
 

@@ -1,6 +1,8 @@
 import server/scenarios { anonymous }
-import ./campus { arrival, blue_loop, departure, dispatcher, new_bus, post_events, with_blue_loop }
-import ./changeover { hours, plan, with_plans }
+import ./campus {
+  arrival, blue_loop, departure, dispatcher, hours, new_bus, plan, post_events, put_route,
+  with_blue_loop, with_plans,
+}
 
 with scenarios
 
@@ -29,7 +31,7 @@ test "a dispatcher follows a clump back to its stop, by the plan's own limit" {
         + `"kind":"departure","at":"2027-03-01T08:15:00.000Z","buses":["b1","b2"]}]}]`
 
     stricter = blue_loop.replace(`"stops"`, `"clump_seconds":59,"stops"`)
-    expect dispatcher().put("/routes/blue", stricter).status() == 200
+    expect put_route(stricter).status() == 200
     expect dispatcher().get("/routes/blue/clumps").int_at("clumps.size") == 0
   })
 }

@@ -3,7 +3,7 @@
 import json
 import server/scenarios { anonymous, power_loss, start }
 import ../event { Kind }
-import ./campus { blue_loop, departure, dispatcher, new_bus, post_events, with_server }
+import ./campus { blue_loop, departure, dispatcher, new_bus, post_events, put_route, with_server }
 
 with scenarios
 
@@ -131,7 +131,7 @@ fn average(waits: [Int]) -> Text {
 test "students see what plain lists of the accepted events and outages give" (actions: Actions) {
   with_server(() => {
     two_minutes = blue_loop.replace("08:00", "08:59").replace("10:00", "09:01")
-    expect dispatcher().put("/routes/blue", two_minutes).status() == 201
+    expect put_route(two_minutes).status() == 201
     buses = [new_bus("b0"), new_bus("b1")]
 
     var saved = Map<(Int, Report), Report>()  // by bus, and by all but `full`

@@ -1,18 +1,12 @@
 // What outages do to the reports.
 import json
 import server/scenarios { Reply, anonymous, kill, start }
-import ./campus { arrival, departure, dispatcher, new_bus, post_events }
-import ./changeover { hours, plan, waits_path, with_plans }
+import ./campus {
+  arrival, departure, dispatcher, monday, new_bus, post_events, put_route, tuesday, waits_path,
+  wednesday, with_daily_hours,
+}
 
 with scenarios
-
-const monday = "2026-12-07"
-const tuesday = "2026-12-08"
-const wednesday = "2026-12-09"
-
-fn with_hours(opens: Str, closes: Str, scene: fn()) {
-  with_plans([plan([hours("mon tue wed thu fri sat sun", opens, closes)])], scene)
-}
 
 fn leave_gym(times: Str, date: Str = monday, bus: Str = "b1") {
   events = times.words().map(at => departure("gym", "{at}:00", date: date))
@@ -23,7 +17,7 @@ const usual_buses =
   "08:00 08:10 08:20 08:30 10:10 10:20 10:30 10:40 10:50 11:00 11:10 11:20 11:30 11:40 11:50 12:00"
 
 fn with_usual_buses(scene: fn()) {
-  with_hours("08:00", "12:00", () => {
+  with_daily_hours("08:00", "12:00", () => {
     leave_gym(usual_buses)
     scene()
   })
@@ -84,7 +78,7 @@ test "an outage with no end leaves later days no figures between buses" {
 }
 
 test "the gap between buses that leave together is caught inside an outage, and not at its edge" {
-  with_hours("08:00", "12:00", () => {
+  with_daily_hours("08:00", "12:00", () => {
     leave_gym("08:00 09:00 10:00 11:00")
     leave_gym("09:00", bus: "b2")
     expect mark("a", "08:59:00", "09:01:00") == 201
@@ -101,7 +95,7 @@ test "the gap between buses that leave together is caught inside an outage, and 
 }
 
 test "the figures between buses go by their own gaps, which end when a visit does" {
-  with_hours("08:00", "12:00", () => {
+  with_daily_hours("08:00", "12:00", () => {
     leave_gym("08:00 08:10 08:11 08:31")
     expect mark("a", "08:10:10", "08:10:20") == 201
     expect caught_gaps() == ["08:10-08:11"] and between_buses() == "1200.0 600.0 600.0"
@@ -178,7 +172,7 @@ test "outages at a stop add up, outlast a restart, and leave no trace once they'
     expect answers() == with_whole
 
     route = anonymous().get("/routes/blue").body
-    expect dispatcher().put("/routes/blue", route).status() == 200 and answers() == with_whole
+    expect put_route(route).status() == 200 and answers() == with_whole
     for id in ["a", "b"] { remove(id) }
     expect answers() == with_none
   })
@@ -196,7 +190,7 @@ test "a day with no riders left is in an outage, unless it has no events" {
 }
 
 test "an outage after a changeover catches the waits that run on into it, and not the day's gap" {
-  with_hours("00:00", "00:00", () => {
+  with_daily_hours("00:00", "00:00", () => {
     leave_gym("23:00 23:30")
     leave_gym("00:30", tuesday)
     expect mark("a", "00:10:00", "00:20:00", date: tuesday) == 201
@@ -211,14 +205,14 @@ test "an outage after a changeover catches the waits that run on into it, and no
 }
 
 test "an outage on another route, or while this one is closed, changes nothing" {
-  with_hours("08:00", "12:00", () => {
+  with_daily_hours("08:00", "12:00", () => {
     leave_gym("08:30")
     before = answers()
     expect mark("early", "07:00:00", "08:00:00") == 201 and mark("late", "12:00:00", none) == 201
 
     route = anonymous().get("/routes/blue").body
     always = `{"start":"2026-01-01T00:00:00Z","reason":"roadworks"}`
-    expect dispatcher().put("/routes/blue-2", route).status() == 201
+    expect put_route(route, "blue-2").status() == 201
     expect dispatcher().put("/routes/blue-2/outages/a", always).status() == 201
     expect answers() == before
   })
@@ -226,7 +220,7 @@ test "an outage on another route, or while this one is closed, changes nothing" 
 
 // Two buses leave the union ten minutes apart, and reach the library together in under an hour.
 fn with_slow_road(scene: fn()) {
-  with_hours("08:00", "12:00", () => {
+  with_daily_hours("08:00", "12:00", () => {
     drive("b1", [("union", "08:00"), ("library", "08:50"), ("union", "09:10")])
     drive("b2", [("union", "08:10"), ("library", "08:51")])
     scene()

@@ -1,6 +1,8 @@
 import tasks
 import server/scenarios { Reply, anonymous, power_loss, start }
-import ./campus { blue_loop, departure, dispatcher, new_bus, post_events, with_blue_loop }
+import ./campus {
+  blue_loop, departure, dispatcher, new_bus, post_events, put_route, with_blue_loop,
+}
 
 with scenarios
 
@@ -29,7 +31,7 @@ test "an outage is added and replaced, and outlasts a power cut and a new route"
 
     power_loss()
     start([])
-    expect dispatcher().put("/routes/blue", blue_loop.replace("gym", "pool")).status() == 200
+    expect put_route(blue_loop.replace("gym", "pool")).status() == 200
     expect listed() == "[{reply.body}]"
   })
 }
@@ -77,7 +79,7 @@ test "a bad field is named, and nothing is saved" {
 test "an outage may name a stop from any of the route's plans" {
   with_blue_loop(() => {
     later = `,{"starts":"2028-01-01","stops":["union","pool"],"hours":[]}]}`
-    expect dispatcher().put("/routes/blue", blue_loop.trim_suffix("]}") + later).status() == 200
+    expect put_route(blue_loop.trim_suffix("]}") + later).status() == 200
     expect put("a", and_also(`"stops":["gym","pool"]`)).status() == 201
   })
 }
@@ -116,7 +118,7 @@ test "a route holds 1,000 outages of its own, even if the last are put at once" 
     expect statuses.sorted() == [201, 409, 409]
     expect put("new").status() == 409 and put("0").status() == 200
 
-    expect dispatcher().put("/routes/blue-2", blue_loop).status() == 201
+    expect put_route(blue_loop, "blue-2").status() == 201
     expect dispatcher().put("/routes/blue-2/outages/0", at_nine).status() == 201
     expect dispatcher().get(path).int_at("outages.size") == 1000
     expect dispatcher().delete("{path}/0").status() == 204 and put("new").status() == 201

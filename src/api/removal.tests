@@ -2,16 +2,15 @@
 import json
 import tasks
 import server/scenarios { Reply, TestClient, anonymous, kill, power_loss, start }
-import ./campus { arrival, departure, dispatcher, new_bus, post_events, with_server }
-import ./changeover { hours, plan }
+import ./campus {
+  arrival, daily, departure, dispatcher, monday, new_bus, plan, post_events, put_route, route_json,
+  with_server,
+}
 
 with scenarios
 
-const monday = "2026-12-07"
-
-fn put_route(id: Str, stops: Str = "union library gym") -> Reply {
-  daily = plan([hours("mon tue wed thu fri sat sun", "08:00", "09:00")], stops: stops)
-  dispatcher().put("/routes/{id}", `{"name":"Blue","time_zone":"UTC","plans":[` + daily + "]}")
+fn put_loop(id: Str, stops: Str = "union library gym") -> Reply {
+  put_route(route_json([plan([daily("08:00", "09:00")], stops: stops)]), id)
 }
 
 // Each id begins with the one before, so their rows are next to each other in the store.
@@ -20,7 +19,7 @@ const route_ids: List<Text> = ["blu", "blue", "blue2"]
 // The scene is given the bus b1, which has only posted to "blue".
 fn with_three_routes(scene: fn(TestClient)) {
   with_server(() => {
-    for id in route_ids { expect put_route(id).status() == 201 }
+    for id in route_ids { expect put_loop(id).status() == 201 }
     bus = new_bus("b1")
     expect post_events(bus, [leaves_gym("08:20"), leaves_gym("09:00")]).status() == 200
     scene(bus)
@@ -124,7 +123,7 @@ test "a route that's put under a freed id has none of the old one's 1,000 outage
   with_three_routes(_ => {
     for id in 0..1000 { expect mark("blu", "{id}").status() == 201 }
     expect remove("blu").status() == 204
-    expect put_route("blu", "dorms arts").status() == 201
+    expect put_loop("blu", "dorms arts").status() == 201
 
     for _ in 0..2 {
       expect anonymous().get("/routes/blu").json_at("plans.0.stops") == `["dorms","arts"]`
@@ -141,7 +140,7 @@ test "an event for a removed route is refused, and isn't there when it's put aga
   with_three_routes(bus => {
     expect remove("blu").status() == 204
     expect post_to("blu", bus, [leaves_gym("08:20")]).status() == 404
-    expect put_route("blu").status() == 201
+    expect put_loop("blu").status() == 201
     report = waits("blu")
     expect report.json_at("hours") == "[]"
     expect report.int_at("days_measured") == 0 and report.int_at("days_without_events") == 1
@@ -161,8 +160,8 @@ test "a route that has events isn't removed, and nor are its outages" {
 test "an event that no report uses still keeps its route" {
   with_three_routes(bus => {
     expect post_to("blu", bus, [arrival("gym", "03:00:00", monday)]).status() == 200
-    expect put_route("blu", "dorms arts").status() == 409
-    expect put_route("blu", "dorms gym").status() == 200
+    expect put_loop("blu", "dorms arts").status() == 409
+    expect put_loop("blu", "dorms gym").status() == 200
     expect dispatcher().delete("/buses/b1/key").status() == 204
     expect remove("blu").status() == 409
   })
@@ -186,7 +185,7 @@ test "when a route is removed while a bus posts to it, just one of them succeeds
 
     is_removed = statuses[0] == 204
     expect statuses == if is_removed { [204, 404] } else { [409, 200] }
-    expect put_route("blu").status() == if is_removed { 201 } else { 200 }
+    expect put_loop("blu").status() == if is_removed { 201 } else { 200 }
     expect waits("blu").int_at("days_measured") == if is_removed { 0 } else { 1 }
   })
 }
@@ -199,7 +198,7 @@ test "when a route is removed twice while an outage is put, it goes once and lea
     }))
 
     expect statuses[..2].sorted() == [204, 404] and statuses[2] is 201 | 404
-    expect put_route("blu").status() == 201 and outages("blu").json_at("outages") == "[]"
+    expect put_loop("blu").status() == 201 and outages("blu").json_at("outages") == "[]"
   })
 }
 
@@ -207,7 +206,7 @@ test "whatever fails, a route and its outages go together, and stay gone once th
   with_three_routes(_ => {
     for outage in ["a", "b"] { expect mark("blu", outage).status() == 201 }
     reply = simulate(() => remove("blu"))
-    is_removed = put_route("blu").status() == 201
+    is_removed = put_loop("blu").status() == 201
     if reply.end is :status(204) { expect is_removed }
     expect outages("blu").int_at("outages.size") == if is_removed { 0 } else { 2 }
   })
@@ -228,7 +227,7 @@ test "routes come and go as in a plain map, and no step changes another's answer
       exists = kept.has(id)
       match action {
         :put => {
-          expect put_route(id).status() == if exists { 200 } else { 201 }
+          expect put_loop(id).status() == if exists { 200 } else { 201 }
           if not exists { kept[id] = Kept {} }
         }
         :remove => {

@@ -1,18 +1,10 @@
 // What the reports make of a bus that reopens its doors.
 import server/scenarios { Reply }
-import ./campus { arrival, blue_loop, departure, dispatcher, new_bus, post_events, with_server }
+import ./campus { arrival, departure, dispatcher, new_bus, post_events, with_daily_hours }
 
 with scenarios
 
 const date = "2027-01-04"
-
-// Runs a scene in which the route "blue" is open from 08:00 to 09:00.
-fn with_one_hour(scene: fn()) {
-  with_server(() => {
-    expect dispatcher().put("/routes/blue", blue_loop.replace("10:00", "09:00")).status() == 201
-    scene()
-  })
-}
 
 fn arrives(stop: Str, at: Str) -> Text { arrival(stop, at, date) }
 fn leaves(stop: Str, at: Str, full: Bool = false) -> Text { departure(stop, at, full, date) }
@@ -37,7 +29,7 @@ fn even_service(extra_bus: Str, extra_at: Str) {
 }
 
 test "a bus that leaves twice is one bus, though each departure ends a rider's wait" {
-  with_one_hour(() => {
+  with_daily_hours("08:00", "09:00", () => {
     even_service("b2", "08:19:40")
     expect between_buses("gym") == "600.0 300.0 300.0"
 
@@ -57,14 +49,14 @@ test "only the same bus leaving again within a minute counts once" {
     ("b2", "08:18:59", "400.0 272.7 200.0"),
   )
 
-  with_one_hour(() => {
+  with_daily_hours("08:00", "09:00", () => {
     even_service(bus, at)
     expect between_buses("gym") == figures
   })
 }
 
 test "a visit counts at its last departure with room, and not at all if it has none" {
-  with_one_hour(() => {
+  with_daily_hours("08:00", "09:00", () => {
     even_service("b2", "08:19:40")
     post("b2", [leaves("gym", "08:20:30", full: true)])
     expect between_buses("gym") == "600.0 300.0 300.0"
@@ -76,7 +68,7 @@ test "a visit counts at its last departure with room, and not at all if it has n
 }
 
 test "one visit has nothing between buses, but a report of another stop makes it two" {
-  with_one_hour(() => {
+  with_daily_hours("08:00", "09:00", () => {
     post("b1", [leaves("gym", "08:10:00"), leaves("gym", "08:10:20")])
     expect between_buses("gym") == "null"
 
@@ -102,7 +94,7 @@ fn hold_at_library(arrives_again: Str) {
 
 test "a bus that arrives again within a minute is on the same visit until it leaves" {
   arrives_again = each("08:05:20", "08:05:40", "08:06:20")
-  with_one_hour(() => {
+  with_daily_hours("08:00", "09:00", () => {
     hold_at_library(arrives_again)
     laps = report("laps")
     expect laps.int_at("laps.size") == 1 and laps.int_at("laps.0.seconds") == 1200
@@ -115,7 +107,7 @@ test "a bus that arrives again within a minute is on the same visit until it lea
 }
 
 test "a bus that arrives again after more than a minute is on another lap" {
-  with_one_hour(() => {
+  with_daily_hours("08:00", "09:00", () => {
     hold_at_library("08:06:21")
     laps = report("laps")
     expect laps.int_at("laps.size") == 2
@@ -131,7 +123,7 @@ fn both_at_library(times: Str) -> List<Text> {
 test "a bus that keeps reopening its doors in the very second of leaving is on one visit" {
   (reopens, left) =
     each(("08:05:00 08:07:00", "08:09:00"), ("08:05:00 08:07:00 08:09:00", "08:11:00"))
-  with_one_hour(() => {
+  with_daily_hours("08:00", "09:00", () => {
     post("b1", [
       leaves("union", "08:00:00"),
       arrives("gym", "08:12:00"),
@@ -147,7 +139,7 @@ test "a bus that keeps reopening its doors in the very second of leaving is on o
 }
 
 test "a bus that only ever arrives and leaves in one second makes a visit each time" {
-  with_one_hour(() => {
+  with_daily_hours("08:00", "09:00", () => {
     post("b1", both_at_library("08:05:00 08:25:00"))
     expect report("laps").int_at("laps.size") == 2
     expect between_buses("library") == "1200.0 600.0 600.0"
@@ -155,7 +147,7 @@ test "a bus that only ever arrives and leaves in one second makes a visit each t
 }
 
 test "a clump that forms while the doors are open again is blamed on that stop" {
-  with_one_hour(() => {
+  with_daily_hours("08:00", "09:00", () => {
     hold_at_library("08:05:40")
     post("b2", [
       leaves("union", "08:02:30"),

@@ -1,11 +1,11 @@
 import server/scenarios { anonymous, kill, start }
-import ./campus { blue_loop, dispatcher, with_blue_loop }
+import ./campus { blue_loop, put_route, with_blue_loop }
 
 with scenarios
 
 test "a route can be replaced, and anyone can read it after a crash" {
   with_blue_loop(() => {
-    expect dispatcher().put("/routes/blue", blue_loop.replace("Blue", "Navy")).status() == 200
+    expect put_route(blue_loop.replace("Blue", "Navy")).status() == 200
     kill()
     start([])
     expect anonymous().get("/routes").json_at("routes") == `[{"id":"blue","name":"Navy Loop"}]`
@@ -29,10 +29,10 @@ test "a route that makes no sense is refused, with the field at fault" {
       ("gym", "The Gym", "plans[0].stops[2]"),
       ("tue", "mon", "plans[0].hours"),
       ("10:00", "25:00", "plans[0].hours[0].closes"),
-      ("2027", "9999", "plans[0].starts"),
-      (`"plans":[`, `"plans":[{"starts":"2027-01-01","stops":["a","b"],"hours":[]},`, "plans"),
+      ("2026", "9999", "plans[0].starts"),
+      (`"plans":[`, `"plans":[{"starts":"2026-12-01","stops":["a","b"],"hours":[]},`, "plans"),
     ] {
-      reply = dispatcher().put("/routes/red", blue_loop.replace(good, bad))
+      reply = put_route(blue_loop.replace(good, bad), "red")
       expect reply.status() == 400 and reply.text_at("field") == field
     }
   })

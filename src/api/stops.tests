@@ -3,13 +3,12 @@ import ../diary { loop_stops }
 import ../driving { Leg, Trip, drive }
 import ../route { Plan }
 import ../service_day { Span }
-import ./campus { arrival, blue_loop, departure, dispatcher, new_bus, post_events, with_blue_loop }
-import ./changeover { hours, plan, with_plans }
+import ./campus {
+  arrival, blue_loop, departure, dispatcher, gaps_path, new_bus, post_events, put_route, waits_path,
+  with_blue_loop, with_daily_hours,
+}
 
 with scenarios
-
-const waits_path = "/routes/blue/stops/gym/waits"
-const gaps_path = "/routes/blue/stops/gym/gaps"
 
 fn leave_gym(bus: Str, times: Str, full: Bool = false, date: Str = "2027-03-01") {
   events = times.words().map(at => departure("gym", "{at}:00", full, date))
@@ -76,7 +75,7 @@ test "a day is only measured if a bus left a stop, even a full one" {
     (departure("union", "12:00:00", full: true, date: holiday), "17250.0", 2),
   )
 
-  with_plans([plan([hours("mon tue wed thu fri sat sun", "08:00", "18:00")])], () => {
+  with_daily_hours("08:00", "18:00", () => {
     times = List.filled_by(60, n => "{(8 + (n + 1) / 6).zero_pad(2)}:{(n + 1) % 6}0")
     leave_gym("b1", times.join(" "), date: "2026-12-07")
     expect post_events(new_bus("b1"), [event]).status() == 200
@@ -110,7 +109,7 @@ test "a day is measured if its only event is in its opening or closing second" {
 test "a bus in the second that one day opens doesn't make an outage of the silent day before" {
   with_blue_loop(() => {
     never_closes = blue_loop.replace("10:00", "08:00")
-    expect dispatcher().put("/routes/blue", never_closes).status() == 200
+    expect put_route(never_closes).status() == 200
     leave_gym("b1", "08:00", date: "2027-02-24")
     for (date, days) in [("2027-02-23", 0), ("2027-02-24", 1)] {
       expect anonymous().get("{waits_path}?from={date}&to={date}").int_at("days_measured") == days
@@ -126,7 +125,7 @@ test "a stop that every bus skips is unserved, but only while the plan has it" {
     detour = `,{"starts":"2027-03-01","stops":["union","library"],`
       + `"hours":[{"days":["mon"],"opens":"08:00","closes":"10:00"}]}]}`
 
-    expect dispatcher().put("/routes/blue", blue_loop.trim_suffix("]}") + detour).status() == 200
+    expect put_route(blue_loop.trim_suffix("]}") + detour).status() == 200
     expect anonymous().get(waits_path).int_at("hours.size") == 0
     expect anonymous().get(gaps_path).int_at("gaps.size") == 0
   })
