@@ -4,7 +4,9 @@ import server/access_test { Customer }
 import server/request_search
 import server/scenarios { Reply, anonymous }
 import server/two_worlds
-import ./api/campus { departure, dispatcher, new_bus, post_events, put_route, with_blue_loop }
+import ./api/campus {
+  departure, dispatcher, new_bus, post_events, put_route, today, with_blue_loop,
+}
 
 with scenarios
 
@@ -29,7 +31,7 @@ fn set_up_bus(name: Str) -> Customer {
   }
 
   bus = new_bus(name)
-  _ = post_events(bus, [departure("gym", "08:10:00")])
+  _ = post_events(bus, [departure("gym", "08:10:00", today)])
 
   // The access test loses the bus's sign-in if an outage has the same id as the bus.
   _ = mark_outage("{name}-tracker", "{name}'s tracker died")
@@ -60,10 +62,11 @@ test "no sequence of requests breaks a rule or causes a panic" (seed: request_se
 
 test "only a dispatcher can tell which bus made a trip" {
   set_time_limit(120s)
-  trip = [departure("union", "08:05:00"), departure("gym", "08:10:00", full: each(false, true))]
+  full = each(false, true)
+  trip = [departure("union", "08:05:00", today), departure("gym", "08:10:00", today, full)]
   two_worlds.run(with_blue_loop, worlds => {
     (b1, b2, other) = (new_bus("b1"), new_bus("b2"), new_bus("b3"))
-    expect post_events(other, [departure("gym", "08:11:00")]).status() == 200
+    expect post_events(other, [departure("gym", "08:11:00", today)]).status() == 200
     _ = worlds.secretly_either(
       owner: dispatcher(),
       outsiders: [other, anonymous()],
@@ -93,7 +96,7 @@ test "only a dispatcher can tell an outage's id or reason" {
   set_time_limit(120s)
   two_worlds.run(with_blue_loop, worlds => {
     bus = new_bus("b1")
-    expect post_events(bus, [departure("gym", "08:10:00")]).status() == 200
+    expect post_events(bus, [departure("gym", "08:10:00", today)]).status() == 200
     _ = worlds.secretly_either(
       owner: dispatcher(),
       outsiders: [bus, anonymous()],

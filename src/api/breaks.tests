@@ -1,23 +1,21 @@
 // What the reports make of a bus that goes over an hour without reporting.
 import server/scenarios { Reply }
-import ./campus { arrival, departure, dispatcher, new_bus, post_events, with_daily_hours }
+import ./campus { arrival, departure, dispatcher, monday, post_as, with_daily_hours }
 
 with scenarios
 
-const date = "2026-12-07"
-
-fn arrives(stop: Str, at: Str) -> Text { arrival(stop, at, date) }
-fn leaves(stop: Str, at: Str) -> Text { departure(stop, at, date: date) }
-fn post(bus: Str, events: [Text]) { expect post_events(new_bus(bus), events).status() == 200 }
-
 fn report(name: Str) -> Reply {
-  dispatcher().get("/routes/blue/{name}?date={date}&from={date}&to={date}")
+  dispatcher().get("/routes/blue/{name}?date={monday}&from={monday}&to={monday}")
 }
 
 // b1 leaves the union and the gym at these times, and reaches the union just behind b2.
 fn come_back(left_union: Str, left_gym: Str) {
-  post("b1", [leaves("union", left_union), leaves("gym", left_gym), arrives("union", "15:00:30")])
-  post("b2", [leaves("gym", "14:55:00"), arrives("union", "15:00:00")])
+  post_as("b1", [
+    departure("union", left_union),
+    departure("gym", left_gym),
+    arrival("union", "15:00:30"),
+  ])
+  post_as("b2", [departure("gym", "14:55:00"), arrival("union", "15:00:00")])
 }
 
 test "a bus that's back from a break is first seen, and its lap has no time" {
@@ -48,8 +46,8 @@ test "an hour exactly is a delay, and not a break" {
 
 test "a break at a stop isn't blamed on it, and leaves the visit whole and the next lap timed" {
   with_daily_hours("08:00", "18:00", () => {
-    post("b1", [arrives("gym", "10:00:00"), leaves("gym", "14:55:30")])
-    post("b2", [arrives("gym", "14:54:00"), leaves("gym", "14:55:00")])
+    post_as("b1", [arrival("gym", "10:00:00"), departure("gym", "14:55:30")])
+    post_as("b2", [arrival("gym", "14:54:00"), departure("gym", "14:55:00")])
     clumps = report("clumps")
     expect clumps.json_at("clumps.0.origin.place") == `{"kind":"first_seen","stop":"gym"}`
     expect clumps.text_at("clumps.0.origin.at") == "2026-12-07T14:55:30.000Z"
@@ -57,10 +55,10 @@ test "a break at a stop isn't blamed on it, and leaves the visit whole and the n
       == `[{"stop":"gym","arrived":"2026-12-07T10:00:00.000Z",`
         + `"departed":"2026-12-07T14:55:30.000Z","full":false}]`
 
-    post("b1", [
-      leaves("union", "15:01:00"),
-      leaves("gym", "15:14:00"),
-      arrives("union", "15:21:00"),
+    post_as("b1", [
+      departure("union", "15:01:00"),
+      departure("gym", "15:14:00"),
+      arrival("union", "15:21:00"),
     ])
     expect report("laps").int_at("laps.1.seconds") == 1200
   })

@@ -1,7 +1,7 @@
 import tasks
 import server/scenarios { anonymous }
 import ./campus {
-  blue_loop, departure, dispatcher, new_bus, post_events, with_blue_loop, with_server,
+  blue_loop, departure, dispatcher, new_bus, post_events, today, with_blue_loop, with_server,
 }
 
 with scenarios
@@ -38,7 +38,7 @@ test "once a key is revoked, no post that was already on its way is saved" {
     bus = new_bus("b1")
     results = simulate(only: [], () => tasks.map_index(4, task => {
       if task > 0 {
-        return post_events(bus, [departure("gym", "08:{task}0:00")]).status()
+        return post_events(bus, [departure("gym", "08:{task}0:00", today)]).status()
       }
 
       expect dispatcher().delete("/buses/b1/key").status() == 204

@@ -1,12 +1,13 @@
 // What the scenes share. A helper that a second file needs belongs here.
 import json
 import server/scenarios { Reply, TestClient, as_user }
+import ../event { Kind }
 import ../main
 
 // Each scene starts on this Monday, just after 09:00 UTC.
 pub const today = "2027-03-01"
 
-// Three days that are long over.
+// Three days that are long over. Helpers that take a date default to the first.
 pub const monday = "2026-12-07"
 pub const tuesday = "2026-12-08"
 pub const wednesday = "2026-12-09"
@@ -79,24 +80,42 @@ pub fn with_daily_hours(opens: Str, closes: Str, scene: fn()) {
   with_plans([plan([daily(opens, closes)])], scene)
 }
 
-// Events
+// Events. `at` is a time of day in UTC, such as "08:10:00".
 
-// `at` is a time on the scene's first day, such as "08:10:00", unless `date` is given.
-pub fn departure(stop: Str, at: Str, full: Bool = false, date: Str = "2027-03-01") -> Text {
+pub fn clock_at(since_midnight: Int) -> Text {
+  (hour, minute, second) = (since_midnight / 3600, since_midnight / 60 % 60, since_midnight % 60)
+  [hour, minute, second].map(part => part.zero_pad(2)).join(":")
+}
+
+pub fn event_json(kind: Kind, stop: Str, at: Str, date: Str = monday, full: Bool = false) -> Text {
   json.object()
     .put("stop", stop)
-    .put("kind", "departure")
+    .put("kind", kind.name)
     .put("at", "{date}T{at}Z")
     .put("full", full)
     .finish()
 }
 
-pub fn arrival(stop: Str, at: Str, date: Str = "2027-03-01") -> Text {
-  departure(stop, at, date: date).replace("departure", "arrival")
+pub fn arrival(stop: Str, at: Str, date: Str = monday) -> Text {
+  event_json(:arrival, stop, at, date)
 }
 
-pub fn post_events(bus: TestClient, events: [Text]) -> Reply {
-  bus.post("/routes/blue/events", `{"events":[` + events.join(",") + "]}")
+pub fn departure(stop: Str, at: Str, date: Str = monday, full: Bool = false) -> Text {
+  event_json(:departure, stop, at, date, full)
+}
+
+pub fn post_events(bus: TestClient, events: [Text], route_id: Str = "blue") -> Reply {
+  bus.post("/routes/{route_id}/events", `{"events":[` + events.join(",") + "]}")
+}
+
+// Posts with a new key for the bus, and expects the events to be accepted.
+pub fn post_as(bus: Str, events: [Text], route_id: Str = "blue") {
+  expect post_events(new_bus(bus), events, route_id).status() == 200
+}
+
+// The same, for departures at whole minutes, such as "08:00 08:30".
+pub fn post_departures(bus: Str, stop: Str, minutes: Str, date: Str = monday, full: Bool = false) {
+  post_as(bus, minutes.words().map(at => departure(stop, "{at}:00", date, full)))
 }
 
 // Reports

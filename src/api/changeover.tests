@@ -1,18 +1,13 @@
 // Routes where one service day ends in the second that the next opens.
 import server/scenarios { Reply, anonymous }
 import ./campus {
-  arrival, daily, departure, dispatcher, hours, monday, new_bus, plan, post_events, tuesday,
+  arrival, daily, departure, dispatcher, hours, monday, plan, post_as, post_departures, tuesday,
   waits_path, wednesday, with_daily_hours, with_plans,
 }
 
 with scenarios
 
 fn with_endless_service(scene: fn()) { with_daily_hours("00:00", "00:00", scene) }
-
-fn leave(stop: Str, date: Str, times: Str, full: Bool = false) {
-  events = times.words().map(at => departure(stop, "{at}:00", full, date))
-  expect post_events(new_bus("b1"), events).status() == 200
-}
 
 fn waits_on(date: Str) -> Reply { anonymous().get("{waits_path}?from={date}&to={date}") }
 
@@ -34,8 +29,8 @@ const served_next_day = `"average_wait_seconds":1800.0,"median_wait_seconds":180
 
 test "a rider waits through a changeover for the next day's first bus" {
   with_endless_service(() => {
-    leave("gym", monday, "23:00 23:30")
-    leave("gym", tuesday, "00:30")
+    post_departures("b1", "gym", "23:00 23:30", monday)
+    post_departures("b1", "gym", "00:30", tuesday)
     report = waits_on(monday)
     expect report.json_at("hours.23") == `{"hour":23,` + served_next_day
     expect report.int_at("days_measured") == 1 and report.int_at("days_without_events") == 0
@@ -55,7 +50,8 @@ test "a changeover doesn't reward bunching" {
   with_endless_service(() => {
     for date in [monday, tuesday] {
       for hour in 0..24 {
-        leave("gym", date, minutes.map(minute => "{hour.zero_pad(2)}:{minute}").join(" "))
+        times = minutes.map(minute => "{hour.zero_pad(2)}:{minute}")
+        post_departures("b1", "gym", times.join(" "), date)
       }
     }
 
@@ -65,33 +61,33 @@ test "a changeover doesn't reward bunching" {
 
 test "a full bus after a changeover ends no wait" {
   with_endless_service(() => {
-    leave("gym", monday, "23:00 23:30")
-    leave("gym", tuesday, "00:30", full: true)
-    leave("gym", tuesday, "01:00")
+    post_departures("b1", "gym", "23:00 23:30", monday)
+    post_departures("b1", "gym", "00:30", tuesday, full: true)
+    post_departures("b1", "gym", "01:00", tuesday)
     expect last_hour() == ("2700.0", 5400, 0)
   })
 }
 
 test "a wait crosses one changeover at most" {
   with_endless_service(() => {
-    leave("gym", monday, "23:00 23:30")
-    leave("library", tuesday, "00:30")
-    leave("gym", wednesday, "00:10")
+    post_departures("b1", "gym", "23:00 23:30", monday)
+    post_departures("b1", "library", "00:30", tuesday)
+    post_departures("b1", "gym", "00:10", wednesday)
     expect last_hour() == ("44100.0", 88_200, 1800)
   })
 }
 
 test "a changeover into a day without events is a closing" {
   with_endless_service(() => {
-    leave("gym", monday, "23:00 23:30")
+    post_departures("b1", "gym", "23:00 23:30", monday)
     expect last_hour() == ("900.0", 1800, 1800)
   })
 }
 
 test "a changeover into a day with only arrivals is a closing" {
   with_endless_service(() => {
-    leave("gym", monday, "23:30")
-    expect post_events(new_bus("b1"), [arrival("union", "12:00:00", tuesday)]).status() == 200
+    post_departures("b1", "gym", "23:30", monday)
+    post_as("b1", [arrival("union", "12:00:00", tuesday)])
     expect last_hour() == ("900.0", 1800, 1800)
   })
 }
@@ -99,8 +95,8 @@ test "a changeover into a day with only arrivals is a closing" {
 test "an event in a changeover's second counts for the day that opens" {
   (date, figures) = each((tuesday, ("44100.0", 88_200, 1800)), (wednesday, ("900.0", 1800, 1800)))
   with_endless_service(() => {
-    leave("gym", monday, "23:00 23:30")
-    leave("library", date, "00:00")
+    post_departures("b1", "gym", "23:00 23:30", monday)
+    post_departures("b1", "library", "00:00", date)
     expect last_hour() == figures
   })
 }
@@ -108,9 +104,9 @@ test "an event in a changeover's second counts for the day that opens" {
 test "a changeover into a plan without the stop is a closing" {
   all_day = daily("00:00", "00:00")
   with_plans([plan([all_day]), plan([all_day], tuesday, "union library")], () => {
-    leave("gym", monday, "23:00 23:30")
-    leave("gym", tuesday, "00:30")
-    leave("library", tuesday, "00:40")
+    post_departures("b1", "gym", "23:00 23:30", monday)
+    post_departures("b1", "gym", "00:30", tuesday)
+    post_departures("b1", "library", "00:40", tuesday)
     expect last_hour() == ("900.0", 1800, 1800)
   })
 }
@@ -118,8 +114,8 @@ test "a changeover into a plan without the stop is a closing" {
 test "a pause in service is a closing, however short" {
   (closes, average, seconds) = each(("23:59", "885.3", 1740), ("23:59:59", "899.8", 1799))
   with_daily_hours("00:00", closes, () => {
-    leave("gym", monday, "23:00 23:30")
-    leave("gym", tuesday, "00:30")
+    post_departures("b1", "gym", "23:00 23:30", monday)
+    post_departures("b1", "gym", "00:30", tuesday)
     expect last_hour() == (average, 1800, seconds)
     expect waits_on(monday).int_at("hours.23.measured_seconds") == 1800 + seconds
   })
@@ -127,7 +123,7 @@ test "a pause in service is a closing, however short" {
 
 test "a late night that's cut short by the next day ends in a changeover" {
   with_plans([plan([hours("mon", "22:00", "03:00"), hours("tue", "02:00", "04:00")])], () => {
-    leave("gym", tuesday, "01:00 01:30 02:30")
+    post_departures("b1", "gym", "01:00 01:30 02:30", tuesday)
     report = waits_on(monday)
     expect report.json_at("hours.1") == `{"hour":1,` + served_next_day
     expect report.int_at("hours.size") == 4 and report.int_at("hours.2.hour") == 22
@@ -138,12 +134,12 @@ test "a clump that runs through a changeover is first seen on the next day" {
   with_endless_service(() => {
     for (bus, left_union) in [("b1", "23:40:00"), ("b2", "23:50:00")] {
       events = [
-        departure("union", left_union, date: monday),
-        departure("library", "23:55:00", date: monday),
-        departure("gym", "00:05:00", date: tuesday),
+        departure("union", left_union, monday),
+        departure("library", "23:55:00", monday),
+        departure("gym", "00:05:00", tuesday),
       ]
 
-      expect post_events(new_bus(bus), events).status() == 200
+      post_as(bus, events)
     }
 
     for (date, kind) in [(monday, "between"), (tuesday, "first_seen")] {

@@ -4,8 +4,9 @@
 import json
 import time
 import server/scenarios { anonymous, move_clock }
+import ../event { Kind }
 import ../spacing { Seconds }
-import ./campus { departure, dispatcher, hours, new_bus, plan, post_events, waits_path, with_plans }
+import ./campus { clock_at, dispatcher, event_json, hours, plan, post_as, waits_path, with_plans }
 
 with scenarios
 
@@ -38,10 +39,6 @@ data Day {
   outage: (Mark, Lasts)?,
 }
 
-fn clock_at(second: Int) -> Text {
-  [second / 3600, second / 60 % 60, second % 60].map(part => part.zero_pad(2)).join(":")
-}
-
 fn Day.plan(self, index: Int) -> Text {
   open = hours(weekdays[index], clock_at(gates[@opens]), clock_at(gates[@closes]))
   match @quirk {
@@ -54,8 +51,8 @@ fn Day.plan(self, index: Int) -> Text {
 fn Day.events(self, index: Int) -> List<Text> {
   @reports.map(((mark, what)) => {
     stop = if what is :at_union { "union" } else { "gym" }
-    event = departure(stop, clock_at(marks[mark]), what is :full_bus, dates[index])
-    if what is :arrival { event.replace("departure", "arrival") } else { event }
+    kind: Kind = if what is :arrival { :arrival } else { :departure }
+    event_json(kind, stop, clock_at(marks[mark]), dates[index], full: what is :full_bus)
   })
 }
 
@@ -186,7 +183,7 @@ test "each hour shows the waits of those who turn up in it, wherever their bus i
 
   world = World { days: copy days[..], reports, outages, now: 3 * 86_400 + marks[present] }
   with_plans(plans, () => {
-    expect post_events(new_bus("b1"), events).status() == 200
+    post_as("b1", events)
     for id, (start, end) in outages {
       times = json.object().put("start", moment(start)).put("end", moment(end))
       body = times.put("reason", "roadworks").finish()

@@ -1,22 +1,22 @@
 import server/scenarios { anonymous }
 import ./campus {
-  arrival, blue_loop, departure, dispatcher, hours, new_bus, plan, post_events, put_route,
-  with_blue_loop, with_plans,
+  arrival, blue_loop, departure, dispatcher, hours, monday, new_bus, plan, post_as, put_route,
+  today, with_blue_loop, with_plans,
 }
 
 with scenarios
 
 // The bus leaves the union, reaches the library and leaves it, at these minutes past 8.
-fn run_to_library(bus: Str, minutes: [Int; 3], date: Str = "2027-03-01") {
+fn run_to_library(bus: Str, minutes: [Int; 3], date: Str = today) {
   [left, reached, went_on] =
     minutes.map(minute => "08:{minute.zero_pad(2)}:00") else panic("three times")
   events = [
-    departure("union", left, date: date),
+    departure("union", left, date),
     arrival("library", reached, date),
-    departure("library", went_on, full: true, date: date),
+    departure("library", went_on, date, full: true),
   ]
 
-  expect post_events(new_bus(bus), events).status() == 200
+  post_as(bus, events)
 }
 
 test "a dispatcher follows a clump back to its stop, by the plan's own limit" {
@@ -39,7 +39,7 @@ test "a dispatcher follows a clump back to its stop, by the plan's own limit" {
 test "the place where the most clumps formed is listed first" {
   with_blue_loop(() => {
     for bus, left in [0, 5, 10] { run_to_library("b{bus}", [left, 15, 16], "2027-02-25") }
-    for date in ["2027-02-26", "2027-03-01"] {
+    for date in ["2027-02-26", today] {
       run_to_library("b1", [0, 5, 15], date)
       run_to_library("b2", [10, 15, 16], date)
     }
@@ -52,24 +52,20 @@ test "the place where the most clumps formed is listed first" {
 
 test "a bus that meets two others in one second met the first where it was first" {
   stops = each("union library gym", "library gym union", "gym union library")
-  date = "2026-12-07"
   with_plans([plan([hours("mon", "08:00", "18:00")], stops: stops)], () => {
     for (bus, reached_gym, left_gym, reached_union) in [
       ("b1", "08:00:00", "08:09:30", "08:10:30"),
       ("b2", "08:05:00", "08:10:00", "08:10:00"),
       ("b3", "", "08:05:00", "08:09:45"),
     ] {
-      var events: List<Text> = [
-        departure("gym", left_gym, date: date),
-        arrival("union", reached_union, date),
-      ]
-      if reached_gym != "" { events.push(arrival("gym", reached_gym, date)) }
-      expect post_events(new_bus(bus), events).status() == 200
+      var events: List<Text> = [departure("gym", left_gym), arrival("union", reached_union)]
+      if reached_gym != "" { events.push(arrival("gym", reached_gym)) }
+      post_as(bus, events)
     }
 
     at_gym = `{"place":{"kind":"stop","stop":"gym"},`
     on_road = `{"place":{"kind":"stretch","from":"gym","to":"union"},`
-    report = dispatcher().get("/routes/blue/clumps?date={date}")
+    report = dispatcher().get("/routes/blue/clumps?date={monday}")
     expect report.int_at("clumps.size") == 1
     expect report.json_at("clumps.0.origin")
       == at_gym
@@ -82,7 +78,7 @@ test "a bus that meets two others in one second met the first where it was first
         + `"at":"2026-12-07T08:10:00.000Z","leader":"b3","follower":"b2",`
         + `"gap_before":300,"gap_after":15,"in_outage":false}]`
 
-    expect dispatcher().get("/routes/blue/hotspots?to={date}").json_at("hotspots")
+    expect dispatcher().get("/routes/blue/hotspots?to={monday}").json_at("hotspots")
       == "[" + at_gym + `"clumps_formed":1,"joins":0},` + on_road + `"clumps_formed":0,"joins":1}]`
   })
 }

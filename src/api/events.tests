@@ -1,13 +1,13 @@
 import tasks
 import time
 import server/scenarios { anonymous, power_loss, start }
-import ./campus { departure, dispatcher, new_bus, post_events, with_blue_loop }
+import ./campus { departure, dispatcher, new_bus, post_events, today, with_blue_loop }
 
 with scenarios
 
 test "an event outlasts a power cut, and is only added once" {
   with_blue_loop(() => {
-    (bus, event) = (new_bus("b1"), departure("gym", "08:10:00"))
+    (bus, event) = (new_bus("b1"), departure("gym", "08:10:00", today))
     expect post_events(bus, [event, event]).body == `{"added":1,"repeated":1}`
     power_loss()
     start([])
@@ -18,7 +18,7 @@ test "an event outlasts a power cut, and is only added once" {
 
 test "only a bus posts events, and only its own" {
   with_blue_loop(() => {
-    (bus, event) = (new_bus("b1"), departure("gym", "08:10:00"))
+    (bus, event) = (new_bus("b1"), departure("gym", "08:10:00", today))
     expect post_events(anonymous(), [event]).status() == 401
     expect post_events(dispatcher(), [event]).status() == 403
     expect post_events(bus, [event.replace(`"stop"`, `"bus":"b2","stop"`)]).status() == 400
@@ -28,11 +28,11 @@ test "only a bus posts events, and only its own" {
 
 test "one bad event is named, and none of its batch is saved" {
   with_blue_loop(() => {
-    (bus, good) = (new_bus("b1"), departure("gym", "09:04:00"))
+    (bus, good) = (new_bus("b1"), departure("gym", "09:04:00", today))
     for (bad, field) in [
-      (departure("moon", "08:00:00"), "stop"),
-      (departure("gym", "09:10:00"), "at"),
-      (departure("gym", "08:00:00", date: "1970-01-01"), "at"),
+      (departure("moon", "08:00:00", today), "stop"),
+      (departure("gym", "09:10:00", today), "at"),
+      (departure("gym", "08:00:00", "1970-01-01"), "at"),
       (good.replace(`,"full":false`, ""), "full"),
     ] {
       reply = post_events(bus, [good, bad])
@@ -66,7 +66,7 @@ test is_accepted {
 
 test "when the same event is posted three times at once, one post adds it" {
   with_blue_loop(() => {
-    (bus, event) = (new_bus("b1"), departure("gym", "08:10:00"))
+    (bus, event) = (new_bus("b1"), departure("gym", "08:10:00", today))
     added =
       simulate(only: [], () => tasks.map_index(3, _ => post_events(bus, [event]).int_at("added")))
     expect added.sum() == 1
@@ -76,7 +76,7 @@ test "when the same event is posted three times at once, one post adds it" {
 test "whatever fails, a batch is saved whole or not at all, and is kept once it's acknowledged" {
   with_blue_loop(() => {
     buses = [new_bus("b1"), new_bus("b2")]
-    batch = [departure("union", "08:00:00"), departure("library", "08:05:00")]
+    batch = [departure("union", "08:00:00", today), departure("library", "08:05:00", today)]
     replies = simulate(() => tasks.map_index(2, i => post_events(buses[i], batch)))
     for i, reply in replies {
       missing = post_events(buses[i], batch).int_at("added")

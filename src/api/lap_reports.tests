@@ -1,13 +1,19 @@
 import server/scenarios { anonymous }
-import ./campus { arrival, departure, dispatcher, new_bus, post_events, with_blue_loop }
+import ./campus { arrival, departure, dispatcher, new_bus, post_events, today, with_blue_loop }
 
 with scenarios
 
 test "a dispatcher, and nobody else, sees the laps of the service day" {
   with_blue_loop(() => {
     bus = new_bus("b1")
-    _ = post_events(bus, [arrival("union", "08:20:00"), departure("gym", "08:12:00", full: true)])
-    _ = post_events(bus, [departure("gym", "07:50:00"), departure("union", "08:00:00")])
+    _ = post_events(bus, [
+      arrival("union", "08:20:00", today),
+      departure("gym", "08:12:00", today, full: true),
+    ])
+    _ = post_events(bus, [
+      departure("gym", "07:50:00", today),
+      departure("union", "08:00:00", today),
+    ])
 
     expect dispatcher().get("/routes/blue/laps").json_at("laps")
       == `[{"bus":"b1","lap":1,"seconds":1200,"visits":[`

@@ -3,11 +3,14 @@
 import json
 import server/scenarios { anonymous, power_loss, start }
 import ../event { Kind }
-import ./campus { blue_loop, departure, dispatcher, new_bus, post_events, put_route, with_server }
+import ./campus {
+  blue_loop, clock_at, dispatcher, event_json, new_bus, post_events, put_route, with_server,
+}
 
 with scenarios
 
 // Each day runs for two minutes, one in each of two hours.
+const opening = 8 * 3600 + 59 * 60
 const day_seconds = 120
 const dates: List<Text> = ["2027-02-25", "2027-02-26"]
 const stop_ids: List<Text> = ["gym", "union"]
@@ -23,13 +26,8 @@ data Outage { day: Either, stop: Either?, second: SinceOpening, lasts: Lasts? }
 type Action = post(Either, List<Report>) | mark(Either, Outage) | unmark(Either) | power_cut
 type Actions = List<Action> where it.size <= 8
 
-fn clock_at(second: Int) -> Text {
-  minutes = 8 * 60 + 59 + second.floor_div(60)
-  [minutes / 60, minutes % 60, second.floor_mod(60)].map(part => part.zero_pad(2)).join(":")
-}
-
 fn Report.json(self) -> Text {
-  departure(stop_ids[@stop], clock_at(@second), @full, dates[@day]).replace("departure", @kind.name)
+  event_json(@kind, stop_ids[@stop], clock_at(opening + @second), dates[@day], @full)
 }
 
 fn Outage.json(self) -> Text {
@@ -78,7 +76,7 @@ fn expect_gaps(saved: [Report], outages: [Outage], day: Int) {
   expect reply.json_at("gaps") == "[" + gaps.join(",") + "]"
 }
 
-fn moment(day: Int, second: Int) -> Text { "{dates[day]}T{clock_at(second)}.000Z" }
+fn moment(day: Int, second: Int) -> Text { "{dates[day]}T{clock_at(opening + second)}.000Z" }
 
 fn gap(outages: [Outage], day: Int, from: Int, to: Int, ends_with_bus: Bool) -> Text {
   json.object()

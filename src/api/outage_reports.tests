@@ -2,23 +2,18 @@
 import json
 import server/scenarios { Reply, anonymous, kill, start }
 import ./campus {
-  arrival, departure, dispatcher, monday, new_bus, post_events, put_route, tuesday, waits_path,
+  dispatcher, event_json, monday, post_as, post_departures, put_route, tuesday, waits_path,
   wednesday, with_daily_hours,
 }
 
 with scenarios
-
-fn leave_gym(times: Str, date: Str = monday, bus: Str = "b1") {
-  events = times.words().map(at => departure("gym", "{at}:00", date: date))
-  expect post_events(new_bus(bus), events).status() == 200
-}
 
 const usual_buses =
   "08:00 08:10 08:20 08:30 10:10 10:20 10:30 10:40 10:50 11:00 11:10 11:20 11:30 11:40 11:50 12:00"
 
 fn with_usual_buses(scene: fn()) {
   with_daily_hours("08:00", "12:00", () => {
-    leave_gym(usual_buses)
+    post_departures("b1", "gym", usual_buses)
     scene()
   })
 }
@@ -70,7 +65,7 @@ test "a gap that's caught is flagged, and left out of the figures between buses"
 
 test "an outage with no end leaves later days no figures between buses" {
   with_usual_buses(() => {
-    leave_gym(usual_buses, tuesday)
+    post_departures("b1", "gym", usual_buses, tuesday)
     expect mark("a", "11:05:00", none) == 201
     expect between_buses() == "1200.0 1800.0 600.0"
     expect gaps(tuesday).json_at("between_buses") == "null"
@@ -79,8 +74,8 @@ test "an outage with no end leaves later days no figures between buses" {
 
 test "the gap between buses that leave together is caught inside an outage, and not at its edge" {
   with_daily_hours("08:00", "12:00", () => {
-    leave_gym("08:00 09:00 10:00 11:00")
-    leave_gym("09:00", bus: "b2")
+    post_departures("b1", "gym", "08:00 09:00 10:00 11:00")
+    post_departures("b2", "gym", "09:00")
     expect mark("a", "08:59:00", "09:01:00") == 201
     expect caught_gaps() == ["08:00-09:00", "09:00-09:00", "09:00-10:00"]
     expect between_buses() == "3600.0 1800.0 1800.0"
@@ -96,7 +91,7 @@ test "the gap between buses that leave together is caught inside an outage, and 
 
 test "the figures between buses go by their own gaps, which end when a visit does" {
   with_daily_hours("08:00", "12:00", () => {
-    leave_gym("08:00 08:10 08:11 08:31")
+    post_departures("b1", "gym", "08:00 08:10 08:11 08:31")
     expect mark("a", "08:10:10", "08:10:20") == 201
     expect caught_gaps() == ["08:10-08:11"] and between_buses() == "1200.0 600.0 600.0"
   })
@@ -181,7 +176,7 @@ test "outages at a stop add up, outlast a restart, and leave no trace once they'
 test "a day with no riders left is in an outage, unless it has no events" {
   with_usual_buses(() => {
     expect mark("a", "11:05:00", none) == 201
-    leave_gym(usual_buses, tuesday)
+    post_departures("b1", "gym", usual_buses, tuesday)
 
     report = waits(to: wednesday)
     expect days(report) == (1, 1, 1)
@@ -191,8 +186,8 @@ test "a day with no riders left is in an outage, unless it has no events" {
 
 test "an outage after a changeover catches the waits that run on into it, and not the day's gap" {
   with_daily_hours("00:00", "00:00", () => {
-    leave_gym("23:00 23:30")
-    leave_gym("00:30", tuesday)
+    post_departures("b1", "gym", "23:00 23:30")
+    post_departures("b1", "gym", "00:30", tuesday)
     expect mark("a", "00:10:00", "00:20:00", date: tuesday) == 201
     expect by_hour(waits())[23] == "900.0 1800 1800"
     expect waits().int_at("hours.23.unserved_seconds") == 0
@@ -206,7 +201,7 @@ test "an outage after a changeover catches the waits that run on into it, and no
 
 test "an outage on another route, or while this one is closed, changes nothing" {
   with_daily_hours("08:00", "12:00", () => {
-    leave_gym("08:30")
+    post_departures("b1", "gym", "08:30")
     before = answers()
     expect mark("early", "07:00:00", "08:00:00") == 201 and mark("late", "12:00:00", none) == 201
 
@@ -231,14 +226,10 @@ fn with_slow_road(scene: fn()) {
 fn drive(bus: Str, stops: [(Str, Str)]) {
   events = List.filled_by(stops.size, index => {
     (stop, at) = stops[index]
-    if index == 0 {
-      departure(stop, "{at}:00", date: monday)
-    } else {
-      arrival(stop, "{at}:00", monday)
-    }
+    event_json(if index == 0 { :departure } else { :arrival }, stop, "{at}:00")
   })
 
-  expect post_events(new_bus(bus), events).status() == 200
+  post_as(bus, events)
 }
 
 fn laps() -> Reply { dispatcher().get("/routes/blue/laps?date={monday}") }

@@ -1,7 +1,7 @@
 import tasks
 import server/scenarios { Reply, anonymous, power_loss, start }
 import ./campus {
-  blue_loop, departure, dispatcher, new_bus, post_events, put_route, with_blue_loop,
+  blue_loop, departure, dispatcher, new_bus, post_events, put_route, today, with_blue_loop,
 }
 
 with scenarios
@@ -130,7 +130,7 @@ test "only a dispatcher can change or list outages, or read a reason" {
   with_blue_loop(() => {
     bus = new_bus("b1")
     expect put("a").status() == 201
-    expect post_events(bus, [departure("gym", "08:10:00")]).int_at("added") == 1
+    expect post_events(bus, [departure("gym", "08:10:00", today)]).int_at("added") == 1
     for (caller, status) in [(anonymous(), 401), (bus, 403)] {
       expect caller.put("{path}/b", at_nine).status() == status
       expect caller.delete("{path}/a").status() == status

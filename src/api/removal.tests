@@ -21,16 +21,13 @@ fn with_three_routes(scene: fn(TestClient)) {
   with_server(() => {
     for id in route_ids { expect put_loop(id).status() == 201 }
     bus = new_bus("b1")
-    expect post_events(bus, [leaves_gym("08:20"), leaves_gym("09:00")]).status() == 200
+    events = [departure("gym", "08:20:00"), departure("gym", "09:00:00")]
+    expect post_events(bus, events).status() == 200
     scene(bus)
   })
 }
 
-fn leaves_gym(at: Str) -> Text { departure("gym", "{at}:00", date: monday) }
-
-fn post_to(id: Str, bus: TestClient, events: [Text]) -> Reply {
-  bus.post("/routes/{id}/events", `{"events":[` + events.join(",") + "]}")
-}
+const some_event = departure("gym", "08:20:00")
 
 fn remove(id: Str) -> Reply { dispatcher().delete("/routes/{id}") }
 
@@ -113,7 +110,7 @@ test "other routes keep their outages and answers, and buses their keys" {
     expect outages("blue").text_at("outages.0.id") == "roadworks"
     expect answers("blue") == before
 
-    expect post_events(bus, [leaves_gym("08:10")]).status() == 200
+    expect post_events(bus, [departure("gym", "08:10:00")]).status() == 200
     expect waits("blue").json_at("hours.0.average_wait_seconds") == "300.0"
   })
 }
@@ -139,7 +136,7 @@ test "a route that's put under a freed id has none of the old one's 1,000 outage
 test "an event for a removed route is refused, and isn't there when it's put again" {
   with_three_routes(bus => {
     expect remove("blu").status() == 204
-    expect post_to("blu", bus, [leaves_gym("08:20")]).status() == 404
+    expect post_events(bus, [some_event], "blu").status() == 404
     expect put_loop("blu").status() == 201
     report = waits("blu")
     expect report.json_at("hours") == "[]"
@@ -159,7 +156,7 @@ test "a route that has events isn't removed, and nor are its outages" {
 
 test "an event that no report uses still keeps its route" {
   with_three_routes(bus => {
-    expect post_to("blu", bus, [arrival("gym", "03:00:00", monday)]).status() == 200
+    expect post_events(bus, [arrival("gym", "03:00:00")], "blu").status() == 200
     expect put_loop("blu", "dorms arts").status() == 409
     expect put_loop("blu", "dorms gym").status() == 200
     expect dispatcher().delete("/buses/b1/key").status() == 204
@@ -169,9 +166,9 @@ test "an event that no report uses still keeps its route" {
 
 test "a batch that's empty or refused doesn't keep a route" {
   with_three_routes(bus => {
-    expect post_to("blu", bus, []).status() == 200
-    one_is_bad = [leaves_gym("08:20"), arrival("moon", "08:30:00", monday)]
-    expect post_to("blu", bus, one_is_bad).status() == 400
+    expect post_events(bus, [], "blu").status() == 200
+    one_is_bad = [some_event, arrival("moon", "08:30:00")]
+    expect post_events(bus, one_is_bad, "blu").status() == 400
     expect remove("blu").status() == 204
   })
 }
@@ -179,7 +176,7 @@ test "a batch that's empty or refused doesn't keep a route" {
 test "when a route is removed while a bus posts to it, just one of them succeeds" {
   with_three_routes(bus => {
     statuses = simulate(only: [], () => tasks.map_index(2, caller => {
-      reply = if caller == 0 { remove("blu") } else { post_to("blu", bus, [leaves_gym("08:20")]) }
+      reply = if caller == 0 { remove("blu") } else { post_events(bus, [some_event], "blu") }
       reply.status()
     }))
 
@@ -236,7 +233,7 @@ test "routes come and go as in a plain map, and no step changes another's answer
           if status == 204 { _ = kept.swap_remove(id) }
         }
         :post => {
-          expect post_to(id, bus, [leaves_gym("08:20")]).status() == if exists { 200 } else { 404 }
+          expect post_events(bus, [some_event], id).status() == if exists { 200 } else { 404 }
           if edit kept.get(id) is some(route) { route.has_event = true }
         }
         :mark => {

@@ -1,15 +1,10 @@
 // What the reports make of a bus that reopens its doors.
 import server/scenarios { Reply }
-import ./campus { arrival, departure, dispatcher, new_bus, post_events, with_daily_hours }
+import ./campus { arrival, departure, dispatcher, monday, post_as, with_daily_hours }
 
 with scenarios
 
-const date = "2027-01-04"
-
-fn arrives(stop: Str, at: Str) -> Text { arrival(stop, at, date) }
-fn leaves(stop: Str, at: Str, full: Bool = false) -> Text { departure(stop, at, full, date) }
-fn post(bus: Str, events: [Text]) { expect post_events(new_bus(bus), events).status() == 200 }
-fn report(name: Str) -> Reply { dispatcher().get("/routes/blue/{name}?date={date}") }
+fn report(name: Str) -> Reply { dispatcher().get("/routes/blue/{name}?date={monday}") }
 
 // The average gap, the average wait and the even wait.
 fn between_buses(stop: Str) -> Text {
@@ -22,10 +17,10 @@ fn between_buses(stop: Str) -> Text {
 
 // b1, b2 and b3 leave the gym ten minutes apart, and there's one more departure just before b2's.
 fn even_service(extra_bus: Str, extra_at: Str) {
-  post("b1", [leaves("gym", "08:10:00")])
-  post(extra_bus, [leaves("gym", extra_at)])
-  post("b2", [leaves("gym", "08:20:00")])
-  post("b3", [leaves("gym", "08:30:00")])
+  post_as("b1", [departure("gym", "08:10:00")])
+  post_as(extra_bus, [departure("gym", extra_at)])
+  post_as("b2", [departure("gym", "08:20:00")])
+  post_as("b3", [departure("gym", "08:30:00")])
 }
 
 test "a bus that leaves twice is one bus, though each departure ends a rider's wait" {
@@ -37,7 +32,7 @@ test "a bus that leaves twice is one bus, though each departure ends a rider's w
     expect List.filled_by(gaps.int_at("gaps.size"), at => gaps.int_at("gaps.{at}.seconds"))
       == [600, 580, 20, 600, 1800]
 
-    waits = dispatcher().get("/routes/blue/stops/gym/waits?to={date}")
+    waits = dispatcher().get("/routes/blue/stops/gym/waits?to={monday}")
     expect waits.json_at("hours.0.average_wait_seconds") == "596.8"
   })
 }
@@ -58,21 +53,21 @@ test "only the same bus leaving again within a minute counts once" {
 test "a visit counts at its last departure with room, and not at all if it has none" {
   with_daily_hours("08:00", "09:00", () => {
     even_service("b2", "08:19:40")
-    post("b2", [leaves("gym", "08:20:30", full: true)])
+    post_as("b2", [departure("gym", "08:20:30", full: true)])
     expect between_buses("gym") == "600.0 300.0 300.0"
-    expect report("stops/gym/gaps").json_at("full_departures") == `["2027-01-04T08:20:30.000Z"]`
+    expect report("stops/gym/gaps").json_at("full_departures") == `["2026-12-07T08:20:30.000Z"]`
 
-    post("b4", [arrives("gym", "08:24:00"), leaves("gym", "08:25:00", full: true)])
+    post_as("b4", [arrival("gym", "08:24:00"), departure("gym", "08:25:00", full: true)])
     expect between_buses("gym") == "600.0 300.0 300.0"
   })
 }
 
 test "one visit has nothing between buses, but a report of another stop makes it two" {
   with_daily_hours("08:00", "09:00", () => {
-    post("b1", [leaves("gym", "08:10:00"), leaves("gym", "08:10:20")])
+    post_as("b1", [departure("gym", "08:10:00"), departure("gym", "08:10:20")])
     expect between_buses("gym") == "null"
 
-    post("b1", [leaves("union", "08:10:10", full: true)])
+    post_as("b1", [departure("union", "08:10:10", full: true)])
     expect between_buses("gym") == "20.0 10.0 10.0"
     expect report("stops/gym/gaps").json_at("full_departures") == "[]"
   })
@@ -80,15 +75,15 @@ test "one visit has nothing between buses, but a report of another stop makes it
 
 // b1 drives one lap, and is held at the library after it has first left.
 fn hold_at_library(arrives_again: Str) {
-  post("b1", [
-    leaves("union", "08:00:00"),
-    arrives("library", "08:05:00"),
-    leaves("library", "08:05:20"),
-    arrives("library", arrives_again),
-    leaves("library", "08:07:00"),
-    arrives("gym", "08:12:00"),
-    leaves("gym", "08:12:20"),
-    arrives("union", "08:20:00"),
+  post_as("b1", [
+    departure("union", "08:00:00"),
+    arrival("library", "08:05:00"),
+    departure("library", "08:05:20"),
+    arrival("library", arrives_again),
+    departure("library", "08:07:00"),
+    arrival("gym", "08:12:00"),
+    departure("gym", "08:12:20"),
+    arrival("union", "08:20:00"),
   ])
 }
 
@@ -99,8 +94,8 @@ test "a bus that arrives again within a minute is on the same visit until it lea
     laps = report("laps")
     expect laps.int_at("laps.size") == 1 and laps.int_at("laps.0.seconds") == 1200
     expect laps.json_at("laps.0.visits.1")
-      == `{"stop":"library","arrived":"2027-01-04T08:05:00.000Z",`
-        + `"departed":"2027-01-04T08:07:00.000Z","full":false}`
+      == `{"stop":"library","arrived":"2026-12-07T08:05:00.000Z",`
+        + `"departed":"2026-12-07T08:07:00.000Z","full":false}`
 
     expect between_buses("library") == "null"
   })
@@ -117,30 +112,30 @@ test "a bus that arrives again after more than a minute is on another lap" {
 }
 
 fn both_at_library(times: Str) -> List<Text> {
-  times.words().list().flat_map(at => [arrives("library", at), leaves("library", at)])
+  times.words().list().flat_map(at => [arrival("library", at), departure("library", at)])
 }
 
 test "a bus that keeps reopening its doors in the very second of leaving is on one visit" {
   (reopens, left) =
     each(("08:05:00 08:07:00", "08:09:00"), ("08:05:00 08:07:00 08:09:00", "08:11:00"))
   with_daily_hours("08:00", "09:00", () => {
-    post("b1", [
-      leaves("union", "08:00:00"),
-      arrives("gym", "08:12:00"),
-      arrives("union", "08:20:00"),
+    post_as("b1", [
+      departure("union", "08:00:00"),
+      arrival("gym", "08:12:00"),
+      arrival("union", "08:20:00"),
     ])
-    post("b1", both_at_library(reopens) + [leaves("library", left)])
+    post_as("b1", both_at_library(reopens) + [departure("library", left)])
     laps = report("laps")
     expect laps.int_at("laps.size") == 1 and laps.int_at("laps.0.seconds") == 1200
     expect laps.int_at("laps.0.visits.size") == 3
-    expect laps.text_at("laps.0.visits.1.departed") == "{date}T{left}.000Z"
+    expect laps.text_at("laps.0.visits.1.departed") == "{monday}T{left}.000Z"
     expect between_buses("library") == "null"
   })
 }
 
 test "a bus that only ever arrives and leaves in one second makes a visit each time" {
   with_daily_hours("08:00", "09:00", () => {
-    post("b1", both_at_library("08:05:00 08:25:00"))
+    post_as("b1", both_at_library("08:05:00 08:25:00"))
     expect report("laps").int_at("laps.size") == 2
     expect between_buses("library") == "1200.0 600.0 600.0"
   })
@@ -149,19 +144,19 @@ test "a bus that only ever arrives and leaves in one second makes a visit each t
 test "a clump that forms while the doors are open again is blamed on that stop" {
   with_daily_hours("08:00", "09:00", () => {
     hold_at_library("08:05:40")
-    post("b2", [
-      leaves("union", "08:02:30"),
-      arrives("library", "08:07:30"),
-      leaves("library", "08:07:50"),
+    post_as("b2", [
+      departure("union", "08:02:30"),
+      arrival("library", "08:07:30"),
+      departure("library", "08:07:50"),
     ])
 
     clumps = report("clumps")
     expect clumps.int_at("clumps.size") == 1
     expect clumps.json_at("clumps.0.origin")
-      == `{"place":{"kind":"stop","stop":"library"},"at":"2027-01-04T08:07:50.000Z",`
+      == `{"place":{"kind":"stop","stop":"library"},"at":"2026-12-07T08:07:50.000Z",`
         + `"leader":"b1","follower":"b2","gap_before":150,"gap_after":50,"in_outage":false}`
 
-    expect dispatcher().get("/routes/blue/hotspots?to={date}").json_at("hotspots")
+    expect dispatcher().get("/routes/blue/hotspots?to={monday}").json_at("hotspots")
       == `[{"place":{"kind":"stop","stop":"library"},"clumps_formed":1,"joins":0}]`
 
     expect between_buses("library") == "50.0 25.0 25.0"

@@ -2,18 +2,14 @@
 import tasks
 import server/scenarios { Reply, anonymous }
 import ./campus {
-  daily, departure, dispatcher, monday, new_bus, plan, post_events, put_route, route_json,
-  with_plans,
+  daily, departure, dispatcher, monday, new_bus, plan, post_departures, post_events, put_route,
+  route_json, with_plans,
 }
 
 with scenarios
 
 fn long_days(starts: Str = "2026-12-01", stops: Str = "union library gym") -> Text {
   plan([daily("08:00", "18:00")], starts, stops)
-}
-
-fn leave_gym() -> Reply {
-  post_events(new_bus("b1"), [departure("gym", "08:20:00", date: monday)])
 }
 
 fn answers() -> List<Text> {
@@ -31,7 +27,7 @@ test "a put that would leave an event before the first plan, or without its stop
   )
 
   with_plans([long_days()], () => {
-    if has_event { expect leave_gym().status() == 200 }
+    if has_event { post_departures("b1", "gym", "08:20") }
     before = answers()
     reply = put_route(body)
     expect reply.status() == if has_event { 409 } else { 200 }
@@ -53,7 +49,7 @@ test "a route that has events can still be renamed, corrected or given another p
   )
 
   with_plans([long_days()], () => {
-    expect leave_gym().status() == 200
+    post_departures("b1", "gym", "08:20")
     reply = put_route(body)
     expect reply.status() == 200 and anonymous().get("/routes/blue").body == reply.body
   })
@@ -61,7 +57,7 @@ test "a route that has events can still be renamed, corrected or given another p
 
 test "when a stop is taken away while a bus posts at it, just one of them succeeds" {
   with_plans([long_days()], () => {
-    (bus, event) = (new_bus("b1"), departure("gym", "08:20:00", date: monday))
+    (bus, event) = (new_bus("b1"), departure("gym", "08:20:00"))
     without_gym = route_json([long_days(stops: "union library")])
     statuses = simulate(only: [], () => tasks.map_index(2, caller => {
       reply = if caller == 0 { put_route(without_gym) } else { post_events(bus, [event]) }

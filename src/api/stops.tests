@@ -4,22 +4,19 @@ import ../driving { Leg, Trip, drive }
 import ../route { Plan }
 import ../service_day { Span }
 import ./campus {
-  arrival, blue_loop, departure, dispatcher, gaps_path, new_bus, post_events, put_route, waits_path,
-  with_blue_loop, with_daily_hours,
+  arrival, blue_loop, departure, dispatcher, gaps_path, monday, new_bus, post_as, post_departures,
+  post_events, put_route, today, tuesday, waits_path, with_blue_loop, with_daily_hours,
 }
 
 with scenarios
 
-fn leave_gym(bus: Str, times: Str, full: Bool = false, date: Str = "2027-03-01") {
-  events = times.words().map(at => departure("gym", "{at}:00", full, date))
-  expect post_events(new_bus(bus), events).status() == 200
-}
-
 test "three shuttles together every half hour mean a wait of 15 minutes, and not 5" {
   with_blue_loop(() => {
     wait(2h)
-    leave_gym("b1", "08:00")
-    for bus in ["b1", "b2", "b3"] { leave_gym(bus, "08:30 09:00 09:30 10:00") }
+    post_departures("b1", "gym", "08:00", today)
+    for bus in ["b1", "b2", "b3"] {
+      post_departures(bus, "gym", "08:30 09:00 09:30 10:00", today)
+    }
 
     expect anonymous().get(waits_path).json_at("hours.0")
       == `{"hour":8,"average_wait_seconds":900.0,"median_wait_seconds":900,`
@@ -36,9 +33,9 @@ test "three shuttles together every half hour mean a wait of 15 minutes, and not
 test "a full bus is shown, and changes nobody's wait" {
   with_blue_loop(() => {
     wait(2h)
-    leave_gym("b1", "08:00 09:00")
+    post_departures("b1", "gym", "08:00 09:00", today)
     before = anonymous().get(waits_path).body
-    leave_gym("b2", "08:30", full: true)
+    post_departures("b2", "gym", "08:30", today, full: true)
     expect anonymous().get(waits_path).body == before
 
     report = anonymous().get(gaps_path)
@@ -51,8 +48,8 @@ test "a full bus is shown, and changes nobody's wait" {
 test "nights, weekends and days without events aren't gaps" {
   with_blue_loop(() => {
     wait(2h)
-    for date in ["2027-02-26", "2027-02-27", "2027-03-01"] {
-      leave_gym("b1", "06:00 08:20 08:40 09:00 09:20 09:40 10:00 10:50", date: date)
+    for date in ["2027-02-26", "2027-02-27", today] {
+      post_departures("b1", "gym", "06:00 08:20 08:40 09:00 09:20 09:40 10:00 10:50", date)
     }
 
     report = anonymous().get(waits_path)
@@ -68,19 +65,19 @@ test "nights, weekends and days without events aren't gaps" {
 }
 
 test "a day is only measured if a bus left a stop, even a full one" {
-  holiday = "2026-12-08"
+  holiday = tuesday
   (event, average, measured) = each(
     (arrival("union", "12:00:00", holiday), "300.0", 1),
-    (departure("union", "12:00:00", date: holiday), "17250.0", 2),
-    (departure("union", "12:00:00", full: true, date: holiday), "17250.0", 2),
+    (departure("union", "12:00:00", holiday), "17250.0", 2),
+    (departure("union", "12:00:00", holiday, full: true), "17250.0", 2),
   )
 
   with_daily_hours("08:00", "18:00", () => {
     times = List.filled_by(60, n => "{(8 + (n + 1) / 6).zero_pad(2)}:{(n + 1) % 6}0")
-    leave_gym("b1", times.join(" "), date: "2026-12-07")
-    expect post_events(new_bus("b1"), [event]).status() == 200
+    post_departures("b1", "gym", times.join(" "), monday)
+    post_as("b1", [event])
 
-    report = anonymous().get("{waits_path}?from=2026-12-07&to={holiday}")
+    report = anonymous().get("{waits_path}?from={monday}&to={holiday}")
     expect report.json_at("hours.0.average_wait_seconds") == average
     expect report.int_at("days_measured") == measured
     expect report.int_at("days_without_events") == 2 - measured
@@ -92,7 +89,7 @@ test "a day is measured if its only event is in its opening or closing second" {
   (at, days) = each(("07:59:59", 0), ("08:00:00", 1), ("10:00:00", 1), ("10:00:01", 0))
   with_blue_loop(() => {
     wait(2h)
-    expect post_events(new_bus("b1"), [departure("gym", at)]).status() == 200
+    post_as("b1", [departure("gym", at, today)])
     expect dispatcher().get("/routes/blue/laps").int_at("laps.size") == days
 
     report = anonymous().get("{waits_path}?from=2027-03-01")
@@ -110,7 +107,7 @@ test "a bus in the second that one day opens doesn't make an outage of the silen
   with_blue_loop(() => {
     never_closes = blue_loop.replace("10:00", "08:00")
     expect put_route(never_closes).status() == 200
-    leave_gym("b1", "08:00", date: "2027-02-24")
+    post_departures("b1", "gym", "08:00", "2027-02-24")
     for (date, days) in [("2027-02-23", 0), ("2027-02-24", 1)] {
       expect anonymous().get("{waits_path}?from={date}&to={date}").int_at("days_measured") == days
     }
@@ -119,7 +116,7 @@ test "a bus in the second that one day opens doesn't make an outage of the silen
 
 test "a stop that every bus skips is unserved, but only while the plan has it" {
   with_blue_loop(() => {
-    _ = post_events(new_bus("b1"), [departure("union", "08:10:00")])
+    _ = post_events(new_bus("b1"), [departure("union", "08:10:00", today)])
     expect anonymous().get(waits_path).int_at("hours.0.unserved_seconds") == 3600
 
     detour = `,{"starts":"2027-03-01","stops":["union","library"],`
