@@ -1,11 +1,11 @@
 // These find the server's endpoints by themselves, so they cover any that are added later.
-import json
 import server/access_test { Customer }
 import server/request_search
 import server/scenarios { Reply, anonymous }
 import server/two_worlds
 import ./api/campus {
-  departure, dispatcher, new_bus, post_events, put_route, today, with_blue_loop,
+  departure, dispatcher, new_bus, outage_json, post_events, put_outage, put_route, today,
+  with_blue_loop,
 }
 
 with scenarios
@@ -17,12 +17,7 @@ const night_owl = `{"name":"Night Owl","time_zone":"America/Chicago","plans":[`
   + `{"starts":"2027-06-01","stops":["union","gym"],"hours":[]}]}`
 
 fn mark_outage(id: Str, reason: Str) -> Reply {
-  outage = json.object()
-    .put("start", "2027-03-01T08:20:00Z")
-    .put("end", "2027-03-01T08:30:00Z")
-    .put("reason", reason)
-
-  dispatcher().put("/routes/blue/outages/{id}", outage.finish())
+  put_outage(id, outage_json("{today}T08:20:00Z", "{today}T08:30:00Z", reason: reason))
 }
 
 fn set_up_bus(name: Str) -> Customer {

@@ -1,12 +1,8 @@
 // What the reports make of a bus that goes over an hour without reporting.
-import server/scenarios { Reply }
-import ./campus { arrival, departure, dispatcher, monday, post_as, with_daily_hours }
+import server/scenarios
+import ./campus { arrival, departure, post_as, report, with_daily_hours }
 
 with scenarios
-
-fn report(name: Str) -> Reply {
-  dispatcher().get("/routes/blue/{name}?date={monday}&from={monday}&to={monday}")
-}
 
 // b1 leaves the union and the gym at these times, and reaches the union just behind b2.
 fn come_back(left_union: Str, left_gym: Str) {

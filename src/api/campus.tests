@@ -1,6 +1,6 @@
 // What the scenes share. A helper that a second file needs belongs here.
 import json
-import server/scenarios { Reply, TestClient, as_user }
+import server/scenarios { Reply, TestClient, anonymous, as_user }
 import ../event { Kind }
 import ../main
 
@@ -118,7 +118,46 @@ pub fn post_departures(bus: Str, stop: Str, minutes: Str, date: Str = monday, fu
   post_as(bus, minutes.words().map(at => departure(stop, "{at}:00", date, full)))
 }
 
+// Outages
+
+// The times are whole, such as "2026-12-07T08:10:00Z". With no `stops`, it covers every one.
+pub fn outage_json(start: Str, end: Str?, stops: Str? = none, reason: Str = "roadworks") -> Text {
+  var outage = json.object().put("start", start).put("reason", reason)
+  if end is some(at) { outage = outage.put("end", at) }
+  if stops is some(only) { outage = outage.put("stops", only.words().list()) }
+  outage.finish()
+}
+
+pub fn put_outage(id: Str, body: Str, route_id: Str = "blue") -> Reply {
+  dispatcher().put("/routes/{route_id}/outages/{id}", body)
+}
+
 // Reports
 
 pub const waits_path = "/routes/blue/stops/gym/waits"
 pub const gaps_path = "/routes/blue/stops/gym/gaps"
+
+// Reads one day's report, such as "laps" or "stops/gym/waits". A student reads a stop's reports,
+// and a dispatcher all else.
+pub fn report(name: Str, date: Str = monday, route_id: Str = "blue") -> Reply {
+  reader = if name.starts_with("stops/") { anonymous() } else { dispatcher() }
+  reader.get("/routes/{route_id}/{name}?date={date}&from={date}&to={date}")
+}
+
+// Monday's average gap, average wait and even wait at the stop, or "null".
+pub fn between_buses(stop: Str) -> Text {
+  gaps = report("stops/{stop}/gaps")
+  if gaps.json_at("between_buses") == "null" { return "null" }
+  ["average_gap", "average_wait", "even_wait"]
+    .map(figure => gaps.json_at("between_buses.{figure}_seconds"))
+    .join(" ")
+}
+
+const all_reports = "outages stops/gym/waits stops/gym/gaps laps clumps hotspots"
+
+// The status and the body of the route and of its reports on Monday, to compare across a change.
+pub fn answers(route_id: Str = "blue", reports: Str = all_reports) -> List<(Int, Text)> {
+  var replies: List<Reply> = [dispatcher().get("/routes/{route_id}")]
+  for name in reports.words() { replies.push(report(name, monday, route_id)) }
+  replies.map(reply => (reply.status(), copy reply.body))
+}

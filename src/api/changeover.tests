@@ -1,7 +1,7 @@
 // Routes where one service day ends in the second that the next opens.
-import server/scenarios { Reply, anonymous }
+import server/scenarios { anonymous }
 import ./campus {
-  arrival, daily, departure, dispatcher, hours, monday, plan, post_as, post_departures, tuesday,
+  arrival, daily, departure, hours, monday, plan, post_as, post_departures, report, tuesday,
   waits_path, wednesday, with_daily_hours, with_plans,
 }
 
@@ -9,16 +9,14 @@ with scenarios
 
 fn with_endless_service(scene: fn()) { with_daily_hours("00:00", "00:00", scene) }
 
-fn waits_on(date: Str) -> Reply { anonymous().get("{waits_path}?from={date}&to={date}") }
-
 // The average wait, the longest, and the seconds that were unserved, in Monday's hour 23.
 fn last_hour() -> (Text, Int, Int) {
-  report = waits_on(monday)
-  expect report.int_at("hours.size") == 24
+  reply = report("stops/gym/waits")
+  expect reply.int_at("hours.size") == 24
   (
-    report.json_at("hours.23.average_wait_seconds"),
-    report.int_at("hours.23.longest_wait_seconds"),
-    report.int_at("hours.23.unserved_seconds"),
+    reply.json_at("hours.23.average_wait_seconds"),
+    reply.int_at("hours.23.longest_wait_seconds"),
+    reply.int_at("hours.23.unserved_seconds"),
   )
 }
 
@@ -31,13 +29,13 @@ test "a rider waits through a changeover for the next day's first bus" {
   with_endless_service(() => {
     post_departures("b1", "gym", "23:00 23:30", monday)
     post_departures("b1", "gym", "00:30", tuesday)
-    report = waits_on(monday)
-    expect report.json_at("hours.23") == `{"hour":23,` + served_next_day
-    expect report.int_at("days_measured") == 1 and report.int_at("days_without_events") == 0
+    reply = report("stops/gym/waits")
+    expect reply.json_at("hours.23") == `{"hour":23,` + served_next_day
+    expect reply.int_at("days_measured") == 1 and reply.int_at("days_without_events") == 0
     expect anonymous().get("{waits_path}?from={monday}&to={tuesday}&day=mon").json_at("hours")
-      == report.json_at("hours")
+      == reply.json_at("hours")
 
-    gaps = anonymous().get("/routes/blue/stops/gym/gaps?date={monday}")
+    gaps = report("stops/gym/gaps")
     expect gaps.int_at("gaps.size") == 3
     expect gaps.json_at("gaps.2")
       == `{"start":"2026-12-07T23:30:00.000Z","end":"2026-12-08T00:00:00.000Z",`
@@ -117,16 +115,16 @@ test "a pause in service is a closing, however short" {
     post_departures("b1", "gym", "23:00 23:30", monday)
     post_departures("b1", "gym", "00:30", tuesday)
     expect last_hour() == (average, 1800, seconds)
-    expect waits_on(monday).int_at("hours.23.measured_seconds") == 1800 + seconds
+    expect report("stops/gym/waits").int_at("hours.23.measured_seconds") == 1800 + seconds
   })
 }
 
 test "a late night that's cut short by the next day ends in a changeover" {
   with_plans([plan([hours("mon", "22:00", "03:00"), hours("tue", "02:00", "04:00")])], () => {
     post_departures("b1", "gym", "01:00 01:30 02:30", tuesday)
-    report = waits_on(monday)
-    expect report.json_at("hours.1") == `{"hour":1,` + served_next_day
-    expect report.int_at("hours.size") == 4 and report.int_at("hours.2.hour") == 22
+    reply = report("stops/gym/waits")
+    expect reply.json_at("hours.1") == `{"hour":1,` + served_next_day
+    expect reply.int_at("hours.size") == 4 and reply.int_at("hours.2.hour") == 22
   })
 }
 
@@ -143,9 +141,9 @@ test "a clump that runs through a changeover is first seen on the next day" {
     }
 
     for (date, kind) in [(monday, "between"), (tuesday, "first_seen")] {
-      report = dispatcher().get("/routes/blue/clumps?date={date}")
-      expect report.int_at("clumps.size") == 1
-      expect report.text_at("clumps.0.origin.place.kind") == kind
+      reply = report("clumps", date)
+      expect reply.int_at("clumps.size") == 1
+      expect reply.text_at("clumps.0.origin.place.kind") == kind
     }
   })
 }

@@ -6,7 +6,9 @@ import time
 import server/scenarios { anonymous, move_clock }
 import ../event { Kind }
 import ../spacing { Seconds }
-import ./campus { clock_at, dispatcher, event_json, hours, plan, post_as, waits_path, with_plans }
+import ./campus {
+  clock_at, event_json, hours, outage_json, plan, post_as, put_outage, waits_path, with_plans,
+}
 
 with scenarios
 
@@ -185,9 +187,8 @@ test "each hour shows the waits of those who turn up in it, wherever their bus i
   with_plans(plans, () => {
     post_as("b1", events)
     for id, (start, end) in outages {
-      times = json.object().put("start", moment(start)).put("end", moment(end))
-      body = times.put("reason", "roadworks").finish()
-      expect dispatcher().put("/routes/blue/outages/{id}", body).status() == 201
+      body = outage_json("{moment(start)}", "{moment(end)}")
+      expect put_outage("{id}", body).status() == 201
     }
 
     move_clock(moment(world.now) - Clock.now())

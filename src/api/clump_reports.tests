@@ -1,7 +1,7 @@
 import server/scenarios { anonymous }
 import ./campus {
   arrival, blue_loop, departure, dispatcher, hours, monday, new_bus, plan, post_as, put_route,
-  today, with_blue_loop, with_plans,
+  report, today, with_blue_loop, with_plans,
 }
 
 with scenarios
@@ -65,14 +65,14 @@ test "a bus that meets two others in one second met the first where it was first
 
     at_gym = `{"place":{"kind":"stop","stop":"gym"},`
     on_road = `{"place":{"kind":"stretch","from":"gym","to":"union"},`
-    report = dispatcher().get("/routes/blue/clumps?date={monday}")
-    expect report.int_at("clumps.size") == 1
-    expect report.json_at("clumps.0.origin")
+    reply = report("clumps")
+    expect reply.int_at("clumps.size") == 1
+    expect reply.json_at("clumps.0.origin")
       == at_gym
         + `"at":"2026-12-07T08:10:00.000Z","leader":"b1","follower":"b2",`
         + `"gap_before":300,"gap_after":30,"in_outage":false}`
 
-    expect report.json_at("clumps.0.joins")
+    expect reply.json_at("clumps.0.joins")
       == "["
         + on_road
         + `"at":"2026-12-07T08:10:00.000Z","leader":"b3","follower":"b2",`

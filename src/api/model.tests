@@ -4,7 +4,8 @@ import json
 import server/scenarios { anonymous, power_loss, start }
 import ../event { Kind }
 import ./campus {
-  blue_loop, clock_at, dispatcher, event_json, new_bus, post_events, put_route, with_server,
+  blue_loop, clock_at, dispatcher, event_json, gaps_path, new_bus, outage_json, post_events,
+  put_outage, put_route, waits_path, with_server,
 }
 
 with scenarios
@@ -31,10 +32,8 @@ fn Report.json(self) -> Text {
 }
 
 fn Outage.json(self) -> Text {
-  var fields = json.object().put("start", moment(@day, @second)).put("reason", "roadworks")
-  if @lasts is some(seconds) { fields = fields.put("end", moment(@day, @second + seconds)) }
-  if @stop is some(stop) { fields = fields.put("stops", stop_ids[stop..stop + 1]) }
-  fields.finish()
+  end = @lasts.map(seconds => moment(@day, @second + seconds))
+  outage_json(moment(@day, @second), end, @stop.map(stop => stop_ids[stop]))
 }
 
 // Whether this time at the gym begins before an outage there ends, and ends after it starts.
@@ -56,7 +55,7 @@ fn departures(saved: [Report], day: Int, full: Bool) -> List<Int> {
 }
 
 fn expect_gaps(saved: [Report], outages: [Outage], day: Int) {
-  reply = anonymous().get("/routes/blue/stops/gym/gaps?date={dates[day]}")
+  reply = anonymous().get("{gaps_path}?date={dates[day]}")
   expect reply.json_at("full_departures")
     == json.encode(departures(saved, day, full: true).map(second => moment(day, second)))
 
@@ -89,7 +88,7 @@ fn gap(outages: [Outage], day: Int, from: Int, to: Int, ends_with_bus: Bool) -> 
 }
 
 fn expect_waits(saved: [Report], outages: [Outage]) {
-  reply = anonymous().get("/routes/blue/stops/gym/waits?from={dates[0]}&to={dates[1]}")
+  reply = anonymous().get("{waits_path}?from={dates[0]}&to={dates[1]}")
   left = saved.filter(report => report.kind is :departure and 0 <= report.second <= day_seconds)
   days = Set.of(left.map(report => report.day))
   expect reply.int_at("days_without_events") == 2 - days.size
@@ -148,7 +147,7 @@ test "students see what plain lists of the accepted events and outages give" (ac
           expect receipt.int_at("repeated") == reports.size - (saved.size - had)
         }
         :mark(id, outage) => {
-          reply = dispatcher().put("/routes/blue/outages/{id}", outage.json())
+          reply = put_outage("{id}", outage.json())
           expect reply.status() == if outages.has(id) { 200 } else { 201 }
           outages[id] = outage
         }

@@ -1,7 +1,8 @@
 import tasks
 import server/scenarios { Reply, anonymous, power_loss, start }
 import ./campus {
-  blue_loop, departure, dispatcher, new_bus, post_events, put_route, today, with_blue_loop,
+  blue_loop, departure, dispatcher, new_bus, post_events, put_outage, put_route, today,
+  with_blue_loop,
 }
 
 with scenarios
@@ -9,7 +10,7 @@ with scenarios
 const path = "/routes/blue/outages"
 const at_nine = `{"start":"2026-12-07T09:00:00Z","reason":"b2's tracker died"}`
 
-fn put(id: Str, body: Str = at_nine) -> Reply { dispatcher().put("{path}/{id}", body) }
+fn put(id: Str, body: Str = at_nine) -> Reply { put_outage(id, body) }
 fn listed() -> Text { dispatcher().get(path).json_at("outages") }
 
 // Adds a field to `at_nine`.

@@ -1,10 +1,9 @@
 // Removing a route.
-import json
 import tasks
 import server/scenarios { Reply, TestClient, anonymous, kill, power_loss, start }
 import ./campus {
-  arrival, daily, departure, dispatcher, monday, new_bus, plan, post_events, put_route, route_json,
-  with_server,
+  answers, arrival, daily, departure, dispatcher, monday, new_bus, outage_json, plan, post_events,
+  put_outage, put_route, report, route_json, with_server,
 }
 
 with scenarios
@@ -32,12 +31,7 @@ const some_event = departure("gym", "08:20:00")
 fn remove(id: Str) -> Reply { dispatcher().delete("/routes/{id}") }
 
 fn mark(id: Str, outage: Str = "roadworks") -> Reply {
-  body = json.object()
-    .put("start", "{monday}T08:45:00Z")
-    .put("end", "{monday}T09:00:00Z")
-    .put("reason", "roadworks")
-
-  dispatcher().put("/routes/{id}/outages/{outage}", body.finish())
+  put_outage(outage, outage_json("{monday}T08:45:00Z", "{monday}T09:00:00Z"), id)
 }
 
 fn listed() -> List<Text> {
@@ -45,20 +39,9 @@ fn listed() -> List<Text> {
   List.filled_by(reply.int_at("routes.size"), index => reply.text_at("routes.{index}.id"))
 }
 
-fn waits(id: Str) -> Reply {
-  anonymous().get("/routes/{id}/stops/gym/waits?from={monday}&to={monday}")
-}
+fn waits(id: Str) -> Reply { report("stops/gym/waits", monday, id) }
 
 fn outages(id: Str) -> Reply { dispatcher().get("/routes/{id}/outages") }
-
-// The status and the body of everything that can be read about a route.
-fn answers(id: Str) -> List<(Int, Text)> {
-  paths = ["", "/outages", "/stops/gym/waits", "/stops/gym/gaps", "/laps", "/clumps", "/hotspots"]
-  paths.map(path => {
-    reply = dispatcher().get("/routes/{id}{path}?date={monday}&from={monday}&to={monday}")
-    (reply.status(), reply.body)
-  })
-}
 
 test "a removed route is like one that was never put, also after a restart" {
   with_three_routes(_ => {
@@ -138,9 +121,9 @@ test "an event for a removed route is refused, and isn't there when it's put aga
     expect remove("blu").status() == 204
     expect post_events(bus, [some_event], "blu").status() == 404
     expect put_loop("blu").status() == 201
-    report = waits("blu")
-    expect report.json_at("hours") == "[]"
-    expect report.int_at("days_measured") == 0 and report.int_at("days_without_events") == 1
+    fresh = waits("blu")
+    expect fresh.json_at("hours") == "[]"
+    expect fresh.int_at("days_measured") == 0 and fresh.int_at("days_without_events") == 1
   })
 }
 

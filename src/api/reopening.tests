@@ -1,19 +1,10 @@
 // What the reports make of a bus that reopens its doors.
-import server/scenarios { Reply }
-import ./campus { arrival, departure, dispatcher, monday, post_as, with_daily_hours }
+import server/scenarios
+import ./campus {
+  arrival, between_buses, departure, dispatcher, monday, post_as, report, with_daily_hours,
+}
 
 with scenarios
-
-fn report(name: Str) -> Reply { dispatcher().get("/routes/blue/{name}?date={monday}") }
-
-// The average gap, the average wait and the even wait.
-fn between_buses(stop: Str) -> Text {
-  gaps = report("stops/{stop}/gaps")
-  if gaps.json_at("between_buses") == "null" { return "null" }
-  ["average_gap", "average_wait", "even_wait"]
-    .map(figure => gaps.json_at("between_buses.{figure}_seconds"))
-    .join(" ")
-}
 
 // b1, b2 and b3 leave the gym ten minutes apart, and there's one more departure just before b2's.
 fn even_service(extra_bus: Str, extra_at: Str) {

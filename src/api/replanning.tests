@@ -1,8 +1,8 @@
 // Putting a route again once it has events.
 import tasks
-import server/scenarios { Reply, anonymous }
+import server/scenarios { anonymous }
 import ./campus {
-  daily, departure, dispatcher, monday, new_bus, plan, post_departures, post_events, put_route,
+  answers, daily, departure, monday, new_bus, plan, post_departures, post_events, put_route,
   route_json, with_plans,
 }
 
@@ -10,12 +10,6 @@ with scenarios
 
 fn long_days(starts: Str = "2026-12-01", stops: Str = "union library gym") -> Text {
   plan([daily("08:00", "18:00")], starts, stops)
-}
-
-fn answers() -> List<Text> {
-  ["", "/stops/gym/waits", "/stops/gym/gaps", "/laps"].map(path => {
-    dispatcher().get("/routes/blue{path}?date={monday}&from={monday}&to={monday}").body
-  })
 }
 
 test "a put that would leave an event before the first plan, or without its stop, is refused" {
