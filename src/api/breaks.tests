@@ -1,6 +1,9 @@
 // What the reports make of a bus that goes over an hour without reporting.
 import server/scenarios
-import ./campus { arrival, departure, post_as, report, with_daily_hours }
+import ./campus {
+  arrival, blue_loop, departure, lap_stops, post_as, post_departures, put_route, report,
+  with_daily_hours,
+}
 
 with scenarios
 
@@ -57,5 +60,20 @@ test "a break at a stop isn't blamed on it, and leaves the visit whole and the n
       arrival("union", "15:21:00"),
     ])
     expect report("laps").int_at("laps.1.seconds") == 1200
+  })
+}
+
+test "a report on another route doesn't shorten a break, but a reopening does" {
+  with_daily_hours("08:00", "18:00", () => {
+    post_departures("b1", "union", "08:00")
+    post_as("b1", [departure("gym", "08:10:00"), arrival("union", "09:10:30")])
+    expect put_route(blue_loop, "red").status() == 201
+    post_as("b1", [departure("gym", "08:40:00")], "red")
+    expect report("laps").json_at("laps.0.seconds") == "null"
+
+    post_as("b1", [departure("gym", "08:10:30")])
+    laps = report("laps")
+    expect laps.int_at("laps.size") == 1 and laps.int_at("laps.0.seconds") == 4230
+    expect lap_stops(0) == "union gym"
   })
 }

@@ -153,6 +153,12 @@ pub fn between_buses(stop: Str) -> Text {
     .join(" ")
 }
 
+// The stops that one of Monday's laps visits, such as "union gym".
+pub fn lap_stops(index: Int) -> Text {
+  (laps, visits) = (report("laps"), "laps.{index}.visits")
+  List.filled_by(laps.int_at("{visits}.size"), at => laps.text_at("{visits}.{at}.stop")).join(" ")
+}
+
 const all_reports = "outages stops/gym/waits stops/gym/gaps laps clumps hotspots"
 
 // The status and the body of the route and of its reports on Monday, to compare across a change.

@@ -1,7 +1,7 @@
 import server/scenarios { anonymous }
 import ./campus {
   arrival, blue_loop, departure, dispatcher, hours, monday, new_bus, plan, post_as, put_route,
-  report, today, with_blue_loop, with_plans,
+  report, today, tuesday, wednesday, with_blue_loop, with_daily_hours, with_plans,
 }
 
 with scenarios
@@ -80,6 +80,46 @@ test "a bus that meets two others in one second met the first where it was first
 
     expect dispatcher().get("/routes/blue/hotspots?to={monday}").json_at("hotspots")
       == "[" + at_gym + `"clumps_formed":1,"joins":0},` + on_road + `"clumps_formed":0,"joins":1}]`
+  })
+}
+
+// b2's gap behind b1 falls from 600 seconds to 125 at the library, and to 120 on the road after it.
+fn close_up_after_library(date: Str) {
+  for (bus, reached, left, reached_gym) in [
+    ("b1", "08:00:00", "08:08:15", "08:13:20"),
+    ("b2", "08:10:00", "08:10:20", "08:15:20"),
+  ] {
+    post_as(bus, [
+      arrival("library", reached, date),
+      departure("library", left, date),
+      arrival("gym", reached_gym, date),
+    ])
+  }
+}
+
+test "the blame goes to where the gap came within the limit, and not to the longest delay" {
+  with_daily_hours("08:00", "18:00", () => {
+    close_up_after_library(monday)
+    reply = report("clumps")
+    expect reply.int_at("clumps.size") == 1
+    expect reply.json_at("clumps.0.origin.place")
+      == `{"kind":"stretch","from":"library","to":"gym"}`
+    expect reply.int_at("clumps.0.origin.gap_before") == 125
+    expect reply.int_at("clumps.0.origin.gap_after") == 120
+  })
+}
+
+test "hotspots count just the weekdays that are chosen" {
+  with_daily_hours("08:00", "18:00", () => {
+    for date in [monday, tuesday] { close_up_after_library(date) }
+    period = "/routes/blue/hotspots?from={monday}&to={wednesday}"
+    for (days, formed) in [("", 2), ("&day=tue", 1)] {
+      reply = dispatcher().get("{period}{days}")
+      expect reply.int_at("hotspots.size") == 1
+      expect reply.int_at("hotspots.0.clumps_formed") == formed
+    }
+
+    expect dispatcher().get("{period}&day=wed").json_at("hotspots") == "[]"
   })
 }
 

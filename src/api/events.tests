@@ -1,7 +1,10 @@
 import tasks
 import time
 import server/scenarios { anonymous, power_loss, start }
-import ./campus { departure, dispatcher, new_bus, post_events, today, with_blue_loop }
+import ./campus {
+  arrival, clock_at, departure, dispatcher, new_bus, post_events, today, with_blue_loop,
+  with_daily_hours,
+}
 
 with scenarios
 
@@ -40,6 +43,34 @@ test "one bad event is named, and none of its batch is saved" {
     }
 
     expect post_events(bus, [good]).int_at("added") == 1
+  })
+}
+
+test "a batch holds up to 1,000 events" {
+  with_daily_hours("08:00", "18:00", () => {
+    bus = new_bus("b1")
+    events = List.filled_by(1001, second => arrival("gym", clock_at(8 * 3600 + second)))
+    refusal = post_events(bus, events)
+    expect refusal.status() == 400 and refusal.text_at("field") == "events"
+
+    receipt = post_events(bus, events[..1000])
+    expect receipt.status() == 200 and receipt.int_at("added") == 1000
+  })
+}
+
+test "events outside the service day use up the quota, and a batch that goes over it uses none" {
+  set_time_limit(120s)
+  with_daily_hours("08:00", "18:00", () => {
+    bus = new_bus("b1")
+    overnight = List.filled_by(4999, second => arrival("union", clock_at(second)))
+    for batch in overnight.chunks(1000) { expect post_events(bus, batch).status() == 200 }
+
+    departures = [departure("gym", "08:20:00"), departure("gym", "08:40:00")]
+    refusal = post_events(bus, departures)
+    expect refusal.status() == 409 and refusal.text_at("error") == "bus_quota"
+
+    receipt = post_events(bus, departures[..1])
+    expect receipt.status() == 200 and receipt.body == `{"added":1,"repeated":0}`
   })
 }
 

@@ -4,8 +4,9 @@ import ../driving { Leg, Trip, drive }
 import ../route { Plan }
 import ../service_day { Span }
 import ./campus {
-  arrival, blue_loop, departure, dispatcher, gaps_path, monday, new_bus, post_as, post_departures,
-  post_events, put_route, today, tuesday, waits_path, with_blue_loop, with_daily_hours,
+  arrival, blue_loop, daily, departure, dispatcher, gaps_path, monday, new_bus, plan, post_as,
+  post_departures, post_events, put_route, report, route_json, today, tuesday, waits_path,
+  with_blue_loop, with_daily_hours,
 }
 
 with scenarios
@@ -23,9 +24,9 @@ test "three shuttles together every half hour mean a wait of 15 minutes, and not
         + `"nine_in_ten_wait_seconds":1620,"longest_wait_seconds":1800,`
         + `"measured_seconds":3600,"unserved_seconds":0,"outage_seconds":0}`
 
-    report = anonymous().get(gaps_path)
-    expect report.int_at("gaps.size") == 12
-    expect report.json_at("between_buses")
+    reply = anonymous().get(gaps_path)
+    expect reply.int_at("gaps.size") == 12
+    expect reply.json_at("between_buses")
       == `{"average_gap_seconds":600.0,"average_wait_seconds":900.0,"even_wait_seconds":300.0}`
   })
 }
@@ -38,10 +39,10 @@ test "a full bus is shown, and changes nobody's wait" {
     post_departures("b2", "gym", "08:30", today, full: true)
     expect anonymous().get(waits_path).body == before
 
-    report = anonymous().get(gaps_path)
-    expect report.json_at("full_departures") == `["2027-03-01T08:30:00.000Z"]`
-    expect report.int_at("gaps.0.seconds") == 3600
-    expect report.json_at("gaps.1.ends_with_bus") == "false"
+    reply = anonymous().get(gaps_path)
+    expect reply.json_at("full_departures") == `["2027-03-01T08:30:00.000Z"]`
+    expect reply.int_at("gaps.0.seconds") == 3600
+    expect reply.json_at("gaps.1.ends_with_bus") == "false"
   })
 }
 
@@ -52,11 +53,11 @@ test "nights, weekends and days without events aren't gaps" {
       post_departures("b1", "gym", "06:00 08:20 08:40 09:00 09:20 09:40 10:00 10:50", date)
     }
 
-    report = anonymous().get(waits_path)
-    expect report.int_at("days_measured") == 2 and report.int_at("days_without_events") == 18
-    expect report.int_at("hours.size") == 2
+    reply = anonymous().get(waits_path)
+    expect reply.int_at("days_measured") == 2 and reply.int_at("days_without_events") == 18
+    expect reply.int_at("hours.size") == 2
     for hour in 0..2 {
-      expect report.int_at("hours.{hour}.longest_wait_seconds") == 1200
+      expect reply.int_at("hours.{hour}.longest_wait_seconds") == 1200
     }
 
     expect anonymous().get("{waits_path}?day=fri&day=sat").int_at("days_measured") == 1
@@ -77,10 +78,10 @@ test "a day is only measured if a bus left a stop, even a full one" {
     post_departures("b1", "gym", times.join(" "), monday)
     post_as("b1", [event])
 
-    report = anonymous().get("{waits_path}?from={monday}&to={holiday}")
-    expect report.json_at("hours.0.average_wait_seconds") == average
-    expect report.int_at("days_measured") == measured
-    expect report.int_at("days_without_events") == 2 - measured
+    reply = anonymous().get("{waits_path}?from={monday}&to={holiday}")
+    expect reply.json_at("hours.0.average_wait_seconds") == average
+    expect reply.int_at("days_measured") == measured
+    expect reply.int_at("days_without_events") == 2 - measured
     expect dispatcher().get("/routes/blue/laps?date={holiday}").int_at("laps.size") == 1
   })
 }
@@ -92,13 +93,13 @@ test "a day is measured if its only event is in its opening or closing second" {
     post_as("b1", [departure("gym", at, today)])
     expect dispatcher().get("/routes/blue/laps").int_at("laps.size") == days
 
-    report = anonymous().get("{waits_path}?from=2027-03-01")
-    expect report.int_at("days_measured") == days
-    expect report.int_at("days_without_events") == 1 - days
-    expect report.int_at("hours.size") == 2 * days
+    reply = anonymous().get("{waits_path}?from=2027-03-01")
+    expect reply.int_at("days_measured") == days
+    expect reply.int_at("days_without_events") == 1 - days
+    expect reply.int_at("hours.size") == 2 * days
     if days == 1 {
-      expect report.int_at("hours.0.longest_wait_seconds") == 7200
-      expect report.int_at("hours.0.unserved_seconds") == if at == "08:00:00" { 3600 } else { 0 }
+      expect reply.int_at("hours.0.longest_wait_seconds") == 7200
+      expect reply.int_at("hours.0.unserved_seconds") == if at == "08:00:00" { 3600 } else { 0 }
     }
   })
 }
@@ -111,6 +112,21 @@ test "a bus in the second that one day opens doesn't make an outage of the silen
     for (date, days) in [("2027-02-23", 0), ("2027-02-24", 1)] {
       expect anonymous().get("{waits_path}?from={date}&to={date}").int_at("days_measured") == days
     }
+  })
+}
+
+test "a bus after closing ends no wait, until the plan is corrected to close later" {
+  with_daily_hours("08:00", "09:00", () => {
+    post_departures("b1", "gym", "08:20 08:40 09:15")
+    waits = report("stops/gym/waits")
+    expect waits.int_at("hours.0.hour") == 8
+    expect waits.json_at("hours.0.average_wait_seconds") == "600.0"
+    expect waits.int_at("hours.0.unserved_seconds") == 1200
+
+    expect put_route(route_json([plan([daily("08:00", "09:30")])])).status() == 200
+    corrected = report("stops/gym/waits")
+    expect corrected.json_at("hours.0.average_wait_seconds") == "900.0"
+    expect corrected.int_at("hours.0.unserved_seconds") == 0
   })
 }
 
