@@ -22,3 +22,25 @@ pub fn events_of(bus: Str, diary: Str) -> List<Event> {
 
   events
 }
+
+// The buses are named 1, 2 and so on.
+pub fn events_of_all(diaries: [Text]) -> List<Event> {
+  var events = List<Event>()
+  for index, diary in diaries { events.append(events_of("{index + 1}", diary)) }
+  events
+}
+
+// The diary of a bus that goes by each point of the loop in turn, from arriving at a. A leg is how
+// long it takes to reach its point, and whether the bus reports it.
+pub fn diary_of(start: Int, legs: [(Int, Bool)]) -> Text {
+  var diary = "", clock = start
+  for point, (seconds, is_reported) in legs {
+    clock += seconds
+    stop = loop_stops[point / 2 % 4]
+    if is_reported {
+      diary.add(if point % 2 == 0 { " {stop}:{clock}-" } else { " {stop}:-{clock}" })
+    }
+  }
+
+  diary
+}
