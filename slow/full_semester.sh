@@ -3,4 +3,4 @@
 # with the built server's path in PROGRAM.
 set -e
 export PORT="${PORT:-8099}"
-URL="http://127.0.0.1:$PORT" exec "$(dirname "$0")/../test/full_days.py" 124
+URL="http://127.0.0.1:$PORT" exec "$(dirname "$0")/../test/largest_inputs.py" 124

@@ -86,7 +86,7 @@ test "a day is only measured if a bus left a stop, even a full one" {
   })
 }
 
-test "a day is measured if its only event is in its opening or closing second" {
+test "a day is measured if its only departure is in its opening or closing second" {
   (at, days) = each(("07:59:59", 0), ("08:00:00", 1), ("10:00:00", 1), ("10:00:01", 0))
   with_blue_loop(() => {
     wait(2h)
@@ -104,7 +104,7 @@ test "a day is measured if its only event is in its opening or closing second" {
   })
 }
 
-test "a bus in the second that one day opens doesn't make an outage of the silent day before" {
+test "a departure in a changeover's second has the day that opens measured, and not the day before" {
   with_blue_loop(() => {
     never_closes = blue_loop.replace("10:00", "08:00")
     expect put_route(never_closes).status() == 200

@@ -1,7 +1,8 @@
 #!/usr/bin/env python3
-"""Fills routes to their daily quota, kills the built server, and reads every report back.
-Then it does the same with as many outages as a route holds, and tries to remove routes. Last, it
-corrects the largest route, and reads days of nothing but reopenings or arrivals.
+"""Runs the largest inputs that the limits allow through the built server, which is killed after
+each step. It fills routes to their daily quota and reads every report back, first with no outages
+and then with as many as a route holds. It also removes routes, corrects the largest route, and
+reads days of nothing but reopenings or arrivals.
 
 The argument is how many days to fill, which is 2 unless it's given.
 """
@@ -55,12 +56,16 @@ def run_then_kill(work):
         server.wait()
 
 
-def event(stop_count, day, bus, point):
+def event(stop, kind, day, second):
+    at = FIRST + timedelta(days=day, seconds=second)
+    return {"stop": stop, "kind": kind, "at": at.isoformat(), "full": False}
+
+
+def event_on_loop(stop_count, day, bus, point):
     """Buses start 3 s apart, and pass a point every 16 s. Bus 0 is late reaching the second stop."""
     delay = 2 if bus == 0 and point >= 2 else 0
-    at = FIRST + timedelta(days=day, seconds=10 + 3 * bus + 16 * point + delay)
     kind = "departure" if point % 2 else "arrival"
-    return {"stop": f"s{point // 2 % stop_count}", "kind": kind, "at": at.isoformat(), "full": False}
+    return event(f"s{point // 2 % stop_count}", kind, day, 10 + 3 * bus + 16 * point + delay)
 
 
 def fill():
@@ -78,10 +83,10 @@ def fill():
         for day in range(DAYS):
             for bus in range(10):
                 for start in range(0, 5000, 1000):
-                    events = [event(stop_count, day, bus, start + i) for i in range(1000)]
+                    events = [event_on_loop(stop_count, day, bus, start + i) for i in range(1000)]
                     assert call("POST", path, {"events": events}, keys[bus])["added"] == 1000
         for bus, refusal in [(0, "bus_quota"), (10, "route_quota")]:
-            batch = {"events": [event(stop_count, 0, bus, 5000)]}
+            batch = {"events": [event_on_loop(stop_count, 0, bus, 5000)]}
             assert call("POST", path, batch, keys[bus], 409)["error"] == refusal
 
 
@@ -177,11 +182,6 @@ def post_all(route, bus, events):
         call("POST", f"/routes/{route}/events", {"events": events[start:start + 1000]}, key)
 
 
-def reported(stop, kind, day, second):
-    at = FIRST + timedelta(days=day, seconds=second)
-    return {"stop": stop, "kind": kind, "at": at.isoformat(), "full": False}
-
-
 def correct_plans():
     """500 plans of 100 stops of their own, with an event at each, so a put searches them all."""
     def route(first_day, stop_count=100):
@@ -197,7 +197,7 @@ def correct_plans():
 
     call("PUT", "/routes/widest", route(0), status=201)
     for bus in range(10):
-        post_all("widest", f"b{bus}", [reported(f"s{5000 * bus + n}", "arrival", 1, n) for n in range(5000)])
+        post_all("widest", f"b{bus}", [event(f"s{5000 * bus + n}", "arrival", 1, n) for n in range(5000)])
     for body in [route(2), route(1, stop_count=99)]:
         assert call("PUT", "/routes/widest", body, status=409)["error"] == "route_has_events"
     call("PUT", "/routes/widest", route(1))
@@ -207,9 +207,9 @@ def stand_still():
     """On the first day ten buses keep reopening in the second of leaving, and then they only arrive."""
     call("PUT", "/routes/parked", call("GET", "/routes/shortest"), status=201)
     for bus in range(10):
-        pairs = [reported("s1", kind, 0, 34 * n) for n in range(2499) for kind in ["arrival", "departure"]]
-        arrivals = [reported("s0", "arrival", day, 1 + n) for day in range(1, DAYS) for n in range(5000)]
-        post_all("parked", f"b{bus}", pairs[:2] + pairs[4:] + [reported("s1", "departure", 0, 86_000)] + arrivals)
+        pairs = [event("s1", kind, 0, 34 * n) for n in range(2499) for kind in ["arrival", "departure"]]
+        arrivals = [event("s0", "arrival", day, 1 + n) for day in range(1, DAYS) for n in range(5000)]
+        post_all("parked", f"b{bus}", pairs[:2] + pairs[4:] + [event("s1", "departure", 0, 86_000)] + arrivals)
     period = f"from={FIRST.date()}&to={FIRST.date() + timedelta(days=DAYS - 1)}"
     waits = report(f"/routes/parked/stops/s1/waits?{period}", token=None)
     assert (waits["days_measured"], waits["days_without_events"]) == (1, DAYS - 1)
