@@ -62,7 +62,7 @@ fn checked(route: Route, marked: Marked) -> Outage {
     fail error.with_field(error.bad_request("must be in a later second than start"), "end")
   }
 
-  on_route = Set.of(route.plans.flat_map(plan => plan.stops))
+  on_route = route.all_stops()
   if marked.stops is some(stops) and not stops.all(stop => on_route.has(stop)) {
     fail error.with_field(error.bad_request("must all be on this route"), "stops")
   }

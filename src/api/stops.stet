@@ -10,10 +10,11 @@ import ../gaps { gaps_at, gaps_between_buses }
 import ../history
 import ../laps { bus_days }
 import ../route { Id, Route }
-import ../service_day { ServiceDay, Span, day_after_changeover, service_day }
+import ../service_day { ServiceDay, service_day }
 import ../spacing { Spacing }
 import ../state { State, database }
-import ../waits { TypicalWait, Waits }
+import ../stop_waits { measure_waits }
+import ../waits { TypicalWait }
 import ./period { DateQuery, PeriodQuery }
 
 pub fn add_routes(edit router: http.Router<Text>) {
@@ -47,33 +48,14 @@ fn show_waits(
   database.read(request, state => {
     route = route_with_stop(state, route_id, stop)
     period = query.resolve(route, now)
-    planned = period.days.filter(day => day.plan.stops.has(stop))
-    with_departures = planned.filter(day => history.has_departures(state, route_id, day))
-    downtime = Downtime.at(stop, state.outages_on(route_id))
-
-    var waits = Waits.new(), days_measured = 0
-    for day in with_departures {
-      var events = history.events_at(state, route_id, stop, day), next_day: Span? = none
-
-      // A changeover counts as closing, unless the next day has this stop and some departures.
-      if day_after_changeover(route, day, now) is some(next)
-          and next.plan.stops.has(stop)
-          and history.has_departures(state, route_id, next) {
-        next_day = next.span
-        if history.first_pickup(state, route_id, stop, next) is some(bus) { events.push(bus) }
-      }
-
-      any_remain = waits.add_day(stop, day.span, events, day.clock_hours, next_day, downtime)
-      if any_remain { days_measured += 1 }
-    }
-
+    waits = measure_waits(state, route_id, route, stop, period.days, now)
     WaitsReport {
       from: period.from,
       to: period.to,
-      days_measured,
-      days_in_outage: with_departures.size - days_measured,
-      days_without_events: planned.size - with_departures.size,
-      hours: waits.typical(),
+      days_measured: waits.days_measured,
+      days_in_outage: waits.days_in_outage,
+      days_without_events: waits.days_without_events,
+      hours: waits.hours,
     }
   })
 }
