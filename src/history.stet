@@ -85,13 +85,14 @@ pub fn events_on(state: State, route_id: Str, day: ServiceDay) -> List<Event> {
   day.plan.stops.flat_map(stop => events_at(state, route_id, stop, day))
 }
 
-// Whether any bus left a stop, full or not. A departure in the second that the next day opens only
-// shows that buses ran on that day.
+// Whether any bus left a stop, full or not. A departure in the second that the next date opens
+// only shows that buses ran on that day.
 pub fn has_departures(state: State, route_id: Str, day: ServiceDay) -> Bool {
   for stop in day.plan.stops {
     for row in rows_at(state, route_id, stop, day) {
+      // This may scan a whole day of arrivals, and it's slower if `event_of` builds each one.
       (_, _, at, _, kind_name) = row.key()
-      is_next_days = day.runs_into_next and at == day.span.end
+      is_next_days = day.ends_as_next_date_opens and at == day.span.end
       if kind_name == Kind.departure.name and not is_next_days { return true }
     }
   }

@@ -41,7 +41,7 @@ data Posting { route: Few, stop: Few, bus: Few, kind: Kind, at: NearTheDay }
 
 test "a day reads back just its own route's events, at its plan's stops" (
   posts: List<Posting>,
-  runs_into_next: Bool,
+  ends_as_next_date_opens: Bool,
 ) {
   var state = State {}, expected = Set<Event>()
   for post in posts {
@@ -58,13 +58,14 @@ test "a day reads back just its own route's events, at its plan's stops" (
     plan,
     span: Span { start: 10, end: 12 },
     clock_hours: [],
-    runs_into_next,
+    ends_as_next_date_opens,
   }
 
   found = events_on(state, "a1", day)
   expect found.size == expected.size and Set.of(found) == expected
-  expect has_departures(state, "a1", day)
-    == expected.any(event => event.kind is :departure and (event.at < 12 or not runs_into_next))
+  expect has_departures(state, "a1", day) == expected.any(
+    event => event.kind is :departure and (event.at < 12 or not ends_as_next_date_opens)
+  )
 
   pickups = found.filter(event => event.stop == "a" and event.kind is :departure and not event.full)
   expect first_pickup(state, "a1", "a", day) == pickups.min_by(event => event.at)

@@ -12,12 +12,19 @@ pub fn Span.seconds(self) -> Int { @end - @start }
 pub data ClockHour { hour: time.Hour, span: Span }
 
 // The service that opens on `date`. It may run past midnight.
+//
+// A changeover is asked about in two ways. `ends_as_next_date_opens` goes by the timetable, and
+// says whose departures those in the last second are. `day_after_changeover` finds service that has
+// really run, for a wait to go on into. They agree, except that:
+// - Only the first holds while the next date has had no service, because it's opening right now or
+//   because the clock jumps over all of its hours.
+// - Only the second holds where the clock jumps past midnight, to service that's two dates later.
 pub data ServiceDay {
   date: time.Date,
   plan: Plan,
   span: Span,
   clock_hours: List<ClockHour>,
-  runs_into_next: Bool = false,  // The next day opens in the second that this one ends.
+  ends_as_next_date_opens: Bool = false,
 }
 
 // Returns as much of the date's service as has run by `now`, or none if there's been none.
@@ -45,12 +52,11 @@ pub fn service_day(route: Route, date: ServiceDate, now: Moment) -> ServiceDay? 
     plan: try route.plan_on(date),
     span,
     clock_hours: clock_hours(local, span),
-    runs_into_next: next?.start == span.end,
+    ends_as_next_date_opens: next?.start == span.end,
   }
 }
 
-// The service day that opens in the second that `day` ends, if that's a changeover. Where the clock
-// jumps past midnight, it may be two dates later.
+// The service day that opens in the second that `day` ends, if it has had any service by `now`.
 pub fn day_after_changeover(route: Route, day: ServiceDay, now: Moment) -> ServiceDay? {
   claim if result is some(next) {
     next.span.start == day.span.end and next.span.end <= now.seconds()

@@ -93,10 +93,10 @@ test "a service that never closes counts every second of a year once" {
 }
 
 // The date that follows `date` without a pause.
-fn changes_over_to(route: Route, date: Str) -> Text? {
-  day = day_of(route, date) else panic("it has service")
-  now = time.parse("2030-01-01T00:00:00Z") else panic("a time")
-  day_after_changeover(route, day, now).map(next => next.date.text())
+fn changes_over_to(route: Route, date: Str, now: Str = "2030-01-01T00:00:00Z") -> Text? {
+  day = day_of(route, date, now) else panic("it has service")
+  moment = time.parse(now) else panic("a time")
+  day_after_changeover(route, day, moment).map(next => next.date.text())
 }
 
 test "a pause in service that the clock jumps over is a changeover" {
@@ -109,6 +109,19 @@ test "a pause in service that the clock jumps over is a changeover" {
   nuuk = route_with(plan("2027-01-01", week), "America/Nuuk")
   expect changes_over_to(nuuk, "2027-03-19") is none
   expect changes_over_to(nuuk, "2027-03-26") == "2027-03-28"
+  expect day_of(nuuk, "2027-03-26")?.ends_as_next_date_opens == false
+}
+
+test "a day can end as the next date opens, and have no service yet to change over to" {
+  route = route_with(plan("2027-01-01", [("sat", "20:00", "02:00"), ("sun", "02:00", "02:30")]))
+  for (date, now, next) in [
+    ("2027-03-06", "2027-03-07T02:00:00-06:00", none),
+    ("2027-03-06", "2027-03-07T02:00:01-06:00", some("2027-03-07")),
+    ("2027-03-13", "2030-01-01T00:00:00Z", none),  // The clock jumps from 02:00 to 03:00.
+  ] {
+    expect day_of(route, date, now)?.ends_as_next_date_opens == true
+    expect changes_over_to(route, date, now) == next
+  }
 }
 
 test "the current date doesn't change until a late night has ended" {
