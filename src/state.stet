@@ -35,72 +35,45 @@ pub type State {
 pub State is store.Tables
 
 pub State is saved_state.Stored {
+  // A `proved require` has to be here, and not in a helper, to be proved of every handler.
   fn rules(before: State, after: State, edit tx: saved_state.Tx) {
-    events_stand = after.events.all_changes(before.events, (_, old_row, new_row) => {
-      was = old_row else return true
-      new_row is some(row) and (row.full or not was.full)
-    })
-
+    // Events stay readable. An event is only read through its route, its stop and a plan, so one
+    // that loses any of those is as lost as one that's removed.
+    events_stand = loses_no_event(before, after)
     kept_events =
       tx.keeps_rule("an event is never removed, and a full bus never gains room", events_stand)
     proved require kept_events
 
-    only_own_bus = after.events.all_changes(before.events, ((_, _, _, bus, _), _, _) => {
-      tx.role == bus_role and tx.user_id == "{bus_prefix}{bus}"
-    })
+    routes_stand = removes_only_empty_routes(before, after)
+    kept_routes = tx.keeps_rule("a route that has events is never removed", routes_stand)
+    proved require kept_routes
 
+    // This one is only guarded, since a proof doesn't know that two searches of the disk agree.
+    plans_cover = puts_strand_no_event(before, after)
+    tx.guard_rule("an event never loses its stop or its first plan", plans_cover)
+
+    // Each caller only changes what's theirs to change.
+    only_own_bus = events_are_callers_own(before, after, tx)
     kept_own_bus = tx.keeps_rule("only a bus can post its events", only_own_bus)
     proved require kept_own_bus
 
-    only_dispatchers = tx.role == dispatcher_role
-      or (after.routes.all_changes(before.routes, (_, _, _) => false)
-        and after.buses.all_changes(before.buses, (_, _, _) => false))
-
-    kept_dispatchers = tx.keeps_rule("only dispatchers can change routes or keys", only_dispatchers)
+    is_dispatcher = tx.role == dispatcher_role
+    routes_allowed = is_dispatcher
+      or (is_unchanged(before.routes, after.routes) and is_unchanged(before.buses, after.buses))
+    kept_dispatchers = tx.keeps_rule("only dispatchers can change routes or keys", routes_allowed)
     proved require kept_dispatchers
 
-    outages_stand = after.outages.all_changes(before.outages, (_, _, _) => false)
-    kept_outages = tx.keeps_rule(
-      "only dispatchers can change outages",
-      tx.role == dispatcher_role or outages_stand,
-    )
-
+    outages_allowed = is_dispatcher or is_unchanged(before.outages, after.outages)
+    kept_outages = tx.keeps_rule("only dispatchers can change outages", outages_allowed)
     proved require kept_outages
 
-    // Reports are worked out on each read, so with this, removing an outage undoes all that it did.
-    // The one exception is that outages go with a route that's removed.
-    go_with_route = after.outages.all_changes(before.outages, ((route_id, _), _, new_row) => {
-      new_row is none and before.routes.has(route_id) and not after.routes.has(route_id)
-    })
-
-    rest_stands = (go_with_route or after.routes.all_changes(before.routes, (_, _, _) => false))
-      and after.events.all_changes(before.events, (_, _, _) => false)
-
-    kept_apart = tx.keeps_rule("an outage changes no route or event", outages_stand or rest_stands)
+    // Outages and removals touch nothing else. Reports are worked out on each read, so removing an
+    // outage then undoes all that it did, and removing a route changes no answer about another.
+    outages_alone = outages_change_alone(before, after)
+    kept_apart = tx.keeps_rule("an outage changes no route or event", outages_alone)
     proved require kept_apart
 
-    // An event whose route is gone can't be read, so it's as lost as one that's removed.
-    none_stranded = after.routes.all_changes(before.routes, (route_id, _, new_row) => {
-      new_row is not none or after.events.count_under(route_id) == 0
-    })
-
-    kept_readable = tx.keeps_rule("a route that has events is never removed", none_stranded)
-    proved require kept_readable
-
-    // So is one that's before its route's first plan, or at a stop that no plan has.
-    plans_cover = after.routes.all_changes(before.routes, (route_id, old_row, new_row) => {
-      not (old_row is some(was)
-        and new_row is some(now)
-        and before.strands_event(route_id, was, now))
-    })
-
-    // It's only guarded, since a proof doesn't know that two searches of the disk agree.
-    tx.guard_rule("an event never loses its stop or its first plan", plans_cover)
-
-    removed_alone = after.routes.all_changes(before.routes, (route_id, _, new_row) => {
-      new_row is not none or changes_only_route(before, after, route_id)
-    })
-
+    removed_alone = routes_are_removed_alone(before, after)
     kept_others = tx.keeps_rule("removing a route changes only it and its outages", removed_alone)
     proved require kept_others
   }
@@ -112,13 +85,29 @@ pub State is saved_state.Stored {
   }
 }
 
-// Whether all else is as it was, but for this route and its outages.
-fn changes_only_route(before: State, after: State, route_id: Str) -> Bool {
-  after.routes.all_changes(before.routes, (id, _, _) => id == route_id)
-    and after.outages.all_changes(before.outages, ((id, _), _, _) => id == route_id)
-    and after.buses.all_changes(before.buses, (_, _, _) => false)
-    and after.events.all_changes(before.events, (_, _, _) => false)
-    and after.event_counts.all_changes(before.event_counts, (_, _, _) => false)
+pub fn State.outages_on(self, route_id: Str) -> List<Frozen<Outage>> {
+  @outages.all().under(route_id).values()
+}
+
+pub const database = saved_state.Database<State>.new()
+
+fn loses_no_event(before: State, after: State) -> Bool {
+  after.events.all_changes(before.events, (_, old_row, new_row) => {
+    was = old_row else return true
+    new_row is some(row) and (row.full or not was.full)
+  })
+}
+
+fn removes_only_empty_routes(before: State, after: State) -> Bool {
+  after.routes.all_changes(before.routes, (route_id, _, new_row) => {
+    new_row is not none or after.events.count_under(route_id) == 0
+  })
+}
+
+fn puts_strand_no_event(before: State, after: State) -> Bool {
+  after.routes.all_changes(before.routes, (route_id, old_row, new_row) => {
+    not (old_row is some(was) and new_row is some(now) and before.strands_event(route_id, was, now))
+  })
 }
 
 // Whether putting `route` in place of `was` would leave an event before the first plan, or at a
@@ -135,8 +124,43 @@ pub fn State.strands_event(self, route_id: Str, was: Route, route: Route) -> Boo
   })
 }
 
-pub fn State.outages_on(self, route_id: Str) -> List<Frozen<Outage>> {
-  @outages.all().under(route_id).values()
+// The proof for posting events only goes through if this is inline.
+inline fn events_are_callers_own(before: State, after: State, tx: saved_state.Tx) -> Bool {
+  after.events.all_changes(before.events, ((_, _, _, bus, _), _, _) => {
+    tx.role == bus_role and tx.user_id == "{bus_prefix}{bus}"
+  })
 }
 
-pub const database = saved_state.Database<State>.new()
+// Whether a change to outages leaves routes and events as they were. The one exception is that
+// outages go with a route that's removed.
+fn outages_change_alone(before: State, after: State) -> Bool {
+  if is_unchanged(before.outages, after.outages) { return true }
+  go_with_route = after.outages.all_changes(before.outages, ((route_id, _), _, new_row) => {
+    new_row is none and before.routes.has(route_id) and not after.routes.has(route_id)
+  })
+
+  (go_with_route or is_unchanged(before.routes, after.routes))
+    and is_unchanged(before.events, after.events)
+}
+
+fn routes_are_removed_alone(before: State, after: State) -> Bool {
+  after.routes.all_changes(before.routes, (route_id, _, new_row) => {
+    new_row is not none or changes_only_route(before, after, route_id)
+  })
+}
+
+// Whether all else is as it was, but for this route and its outages.
+fn changes_only_route(before: State, after: State, route_id: Str) -> Bool {
+  after.routes.all_changes(before.routes, (id, _, _) => id == route_id)
+    and after.outages.all_changes(before.outages, ((id, _), _, _) => id == route_id)
+    and is_unchanged(before.buses, after.buses)
+    and is_unchanged(before.events, after.events)
+    and is_unchanged(before.event_counts, after.event_counts)
+}
+
+fn is_unchanged<K: store.SavedKey, V: Copy + Equal + Owned, In: store.Place<V>, By: store.Indexes<K, V>>(
+  before: store.Table<K, V, In, By>,
+  after: store.Table<K, V, In, By>,
+) -> Bool {
+  after.all_changes(before, (_, _, _) => false)
+}
