@@ -43,7 +43,7 @@ Laps and clumps
 - A bus that reports arriving is on that visit until it next leaves or reports another stop, however long that takes.
 - A visit keeps its first arrival and its last departure. If it begins with a departure, its arrival is null, even if the bus arrives again.
 - Stops that a bus reports in the same second are taken in the order of the loop. That starts from a visit that may not have ended, or else from the stop after its last one, and for its first reports of the day, from the first stop.
-- If a bus arrives at a stop and leaves it in the same second, it arrived first. But it left and arrived again if it was already standing there, or if its next report is leaving that stop over a minute later. That report may come with an arrival too, as README.md says under Visits.
+- If a bus arrives at a stop and leaves it in the same second, it arrived first. But it left and arrived again if it was already standing there, or if that's the second's last stop and its next report is leaving there over a minute later. That report may come with an arrival too, as README.md says under Visits.
 - A lap's time runs from leaving the first stop of that day's plan to arriving there again, and is null unless both were reported.
 - Breaks go by the events that a day's reports use, so a report on another route, or at a stop that isn't in the plan, doesn't shorten one. A reopening does.
 - Full buses count in clumps. Buses on different routes are never a clump, and don't end each other's gaps.

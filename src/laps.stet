@@ -1,10 +1,13 @@
 // Rebuilds a bus's day from its events: first its visits to stops, and then its laps.
+// report_order.stet puts the events in order where they share a second.
 import ./event { Event, Kind }
 import ./route { Id }
 import ./service_day { Span }
 import ./stays {
   are_visits_of, ends_break, has_break, is_unbroken_since, position_in, stays_of, summarizes,
 }
+
+part report_order
 
 // A bus that reports the stop again this soon after leaving it has only reopened its doors.
 const reopening_seconds = 60
@@ -65,7 +68,7 @@ pub fn bus_days(stops: [Id], events: [Event]) -> List<BusDay> {
     invariant every day in days { day.is_made_from(events) }
     invariant every day in days { are_visits_of(day.visits, stops, day.reports) }
 
-    reports = in_road_order(positions, own.sorted_by(event => event.at))
+    reports = in_driven_order(positions, own.sorted_by(event => event.at))
     visits = visits_from(positions, reports, proof_only(stops))
     days.push(BusDay {
       bus,
@@ -106,87 +109,12 @@ fn positions_of(stops: [Id]) -> Map<Text, Int> {
   positions
 }
 
+fn position_of(positions: Map<Text, Int>, event: Event) -> Int {
+  positions.get(event.stop) else panic("events are only read for the plan's stops")
+}
+
 spec fn are_positions_of(positions: Map<Text, Int>, stops: [Id]) -> Bool {
   every stop, position in positions { position >= 0 and position == position_in(stops, stop) }
-}
-
-// Settles the order of events that are in the same second.
-fn in_road_order(positions: Map<Text, Int>, events: [Event]) -> List<Event> {
-  claim is_permutation(result, events)
-  claim result.size == events.size and every i in 0..events.size { result[i].at == events[i].at }
-
-  var ordered = List<Event>()
-  seconds = events.chunks_by(event => event.at)
-  ahead = without_reopenings(seconds)
-  for index, same_second in seconds {
-    spec done = seconds[..index].flat_map(run => run)
-
-    invariant is_permutation(ordered, done)
-    invariant ordered.size == done.size and every i in 0..done.size { ordered[i].at == done[i].at }
-
-    next = ahead.get(index + 1) else []
-    ordered.append(order_second(positions, ordered.last(), same_second, next))
-  }
-
-  ordered
-}
-
-// A second that has just an arrival and a departure at one stop counts as that departure alone, if
-// the next one counts as a departure from there alone. So a hold is seen through any reopenings.
-fn without_reopenings(seconds: [[Event]]) -> List<[Event]> {
-  var counted = seconds.map(events => events)
-  for index in reverse 1..seconds.size {
-    events = seconds[index - 1]
-    if events is [a, b] and a.stop == b.stop and only_leaves(counted[index], a.stop) {
-      counted[index - 1] = if a.kind is :departure { events[..1] } else { events[1..] }
-    }
-  }
-
-  counted
-}
-
-// The clock can't order these, so take them in the order that the bus would reach them. `next` are
-// the events that count in the next second that has any.
-fn order_second(
-  positions: Map<Text, Int>,
-  previous: read Event?,
-  events: [Event],
-  next: [Event],
-) -> List<Event> {
-  claim is_permutation(result, events) and result.size == events.size
-
-  if events.size <= 1 { return events }
-  at = events[0].at
-  nearest = if previous is some(last) {
-    has_driven_off = last.kind is :departure and at - last.at > reopening_seconds
-    position_of(positions, last) + if has_driven_off { 1 } else { 0 }
-  } else {
-    0
-  }
-
-  // A bus arrives before it leaves, unless it was already standing there, or stays on afterwards.
-  furthest =
-    events.max_by(event => stops_ahead(positions, nearest, event)) else panic("there are events")
-  stays_on = ends_hold(next, furthest)
-  events.sorted_by(event => {
-    was_standing = previous is some(last) and last.kind is :arrival and last.stop == event.stop
-    is_held = stays_on and event.stop == furthest.stop
-    first: Kind = if was_standing or is_held { :departure } else { :arrival }
-    (stops_ahead(positions, nearest, event), event.kind != first)
-  })
-}
-
-fn stops_ahead(positions: Map<Text, Int>, from: Int, event: Event) -> Int {
-  (position_of(positions, event) - from).floor_mod(positions.size)
-}
-
-// Whether the bus leaves the event's stop over a minute after it, without arriving there again.
-fn ends_hold(next: [Event], event: Event) -> Bool {
-  only_leaves(next, event.stop) and next[0].at - event.at > reopening_seconds
-}
-
-fn only_leaves(events: [Event], stop: Str) -> Bool {
-  events.filter(event => event.stop == stop) is [only] and only.kind is :departure
 }
 
 fn visits_from(
@@ -237,27 +165,6 @@ spec fn picks_up_with_room(visit: Visit, positions: Map<Text, Int>, events: [Eve
   }
 }
 
-fn break_ends_in(reports: [Event]) -> List<Int> {
-  claim has_every_break(result, reports)
-
-  var ends = List<Int>()
-  for index in 1..reports.size {
-    if reports[index].at - reports[index - 1].at > break_seconds { ends.push(reports[index].at) }
-  }
-
-  ends
-}
-
-spec fn has_every_break(ends: [Int], reports: [Event]) -> Bool {
-  every i in 1..reports.size {
-    if ends_break(reports, i) { ends.has(reports[i].at) }
-  }
-}
-
-fn position_of(positions: Map<Text, Int>, event: Event) -> Int {
-  positions.get(event.stop) else panic("events are only read for the plan's stops")
-}
-
 fn add_event(edit visits: List<Visit>, position: Int, event: Event) {
   match visits.last() {
     none => visits.push(Visit { lap: 1, position })
@@ -287,6 +194,23 @@ fn add_event(edit visits: List<Visit>, position: Int, event: Event) {
 fn Visit.includes(self, position: Int, at: Int) -> Bool {
   has_just_left = @departed is some(left) and at - left <= reopening_seconds
   position == @position and (@is_standing or has_just_left)
+}
+
+fn break_ends_in(reports: [Event]) -> List<Int> {
+  claim has_every_break(result, reports)
+
+  var ends = List<Int>()
+  for index in 1..reports.size {
+    if reports[index].at - reports[index - 1].at > break_seconds { ends.push(reports[index].at) }
+  }
+
+  ends
+}
+
+spec fn has_every_break(ends: [Int], reports: [Event]) -> Bool {
+  every i in 1..reports.size {
+    if ends_break(reports, i) { ends.has(reports[i].at) }
+  }
 }
 
 // `timed` runs from leaving the first stop to arriving there again, if both were reported and
