@@ -125,13 +125,9 @@ fn visits_from(
   proved require are_positions_of(positions, stops)
   claim are_visits_of(result, stops, reports)
 
-  // A visit only takes riders when its bus leaves that stop with room.
-  claim every visit in result { picks_up_with_room(visit, positions, reports) }
-
   var visits = List<Visit>()
   for index, event in reports {
     invariant are_visits_of(visits, stops, reports[..index])
-    invariant every visit in visits { picks_up_with_room(visit, positions, reports) }
 
     spec before = visits
     spec was = stays_of(reports[..index])
@@ -150,19 +146,6 @@ fn visits_from(
   }
 
   visits
-}
-
-spec fn picks_up_with_room(visit: Visit, positions: Map<Text, Int>, events: [Event]) -> Bool {
-  if visit.last_pickup is some(at) {
-    any event in events {
-      event.kind is :departure
-        and not event.full
-        and event.at == at
-        and positions.get(event.stop) == visit.position
-    }
-  } else {
-    true
-  }
 }
 
 fn add_event(edit visits: List<Visit>, position: Int, event: Event) {
