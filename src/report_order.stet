@@ -1,5 +1,4 @@
-// Orders the reports that one bus makes in one second, which the clock can't. This is the whole
-// rule:
+// The whole rule for ordering the reports that one bus makes in one second, which the clock can't:
 //
 // 1. The second's stops are taken in the order of the loop. That starts from the stop of the bus's
 //    previous report, or from the next stop if that report was a departure over a minute before.

@@ -1,9 +1,9 @@
 import random
-import ./clumps { Clump, Meeting, Sighting, find_clumps }
-import ./clumps/model { Seen, name_of }
-import ./diary { loop_stops }
-import ./event { Event }
-import ./laps { bus_days }
+import ../clumps { Clump, Meeting, Sighting, find_clumps }
+import ./model { Seen, name_of }
+import ../diary { loop_stops }
+import ../event { Event }
+import ../laps { bus_days }
 
 // Buses whose trackers only tell the time to the half minute, and pass up to `most` points in one
 // tick. Each one's first report is alone in its second, so that its order needs no first stop.

@@ -1,6 +1,6 @@
 // Orders what happens at different points of the loop in one second, which the clock can't. The
 // loop has no beginning, so it's taken along the shortest part of the road that holds all of it.
-import ./route { Id }
+import ../route { Id }
 
 // When and where something happened. `point` is as in clumps.stet, and its buses had come `driven`
 // points to it within that very second.
