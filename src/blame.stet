@@ -1,4 +1,5 @@
-// What it means to blame a place fairly, in terms of the buses' visits.
+// What it means to blame a place fairly, in terms of the buses' visits. It counts the points of the
+// loop for itself, so that a slip in clumps/points.stet isn't in the claim too.
 part of clumps
 
 spec fn Clump.is_fair(self, stops: [Id], clump_seconds: Int, buses: [BusDay]) -> Bool {

@@ -1,17 +1,17 @@
 // Finds the buses that travel together, and follows them back to where they met.
 //
-// The loop has two *points* for each stop: arriving there, and leaving. So from one point to the
-// next, a bus is either at a stop or on a stretch of road. Buses that pass a point close behind one
-// another make a *sighting*, and sightings that follow on from each other make a clump.
+// Buses that pass a point of the loop close behind one another make a *sighting*, and sightings
+// that follow on from each other make a clump. clumps/points.stet says what a point is.
 import graph { UnionFind }
 import json { Json }
+import ./clumps/marks { Mark, sort_marked }
+import ./clumps/points { kind_at, point_at, points_per_lap, stop_at }
 import ./downtime { Downtimes }
 import ./event { Kind }
 import ./laps { BusDay, Visit, has_no_bus_twice }
 import ./route { Id }
 import ./service_day { Span }
 import ./stays { are_visits_of, has_break, is_unbroken_since }
-import ./clumps/marks { Mark, sort_marked }
 
 part clumps/reply, clumps/passes, clumps/runs, clumps/traffic, clumps/in_outage
 part blame, proofs/clumps
@@ -90,7 +90,7 @@ fn Traffic.mark(self, index: Size, together: [Size]) -> Mark {
     if @passes[other].at == pass.at { driven = max(driven, @steps_in_second(other)) }
   }
 
-  Mark { at: pass.at, point: pass.step % @steps_per_lap(), driven }
+  Mark { at: pass.at, point: point_at(pass.step, @stops), driven }
 }
 
 fn Traffic.steps_in_second(self, last: Size) -> Int {
@@ -105,5 +105,10 @@ fn Traffic.steps_in_second(self, last: Size) -> Int {
 fn Traffic.sighting(self, run: Size) -> Sighting {
   first = @passes[@runs[run][0]]
   buses = @runs[run].map(index => copy @passes[index].bus)
-  Sighting { stop: @stop_of(first), kind: first.kind(), at: Moment.from_seconds(first.at), buses }
+  Sighting {
+    stop: @stop_of(first),
+    kind: kind_at(first.step),
+    at: Moment.from_seconds(first.at),
+    buses,
+  }
 }

@@ -1,15 +1,17 @@
 // Orders what happens at different points of the loop in one second, which the clock can't. The
 // loop has no beginning, so it's taken along the shortest part of the road that holds all of it.
 import ../route { Id }
+import ./points { kind_at, points_per_lap, stop_at }
 
-// When and where something happened. `point` is as in clumps.stet, and its buses had come `driven`
-// points to it within that very second.
+// When and where something happened. Its buses had come `driven` points within that very second.
 pub data Mark { at: Int, point: Int, driven: Int }
 
-fn Mark.set_out_from(self, points: Int) -> Int { (@point - @driven).floor_mod(points) }
+fn Mark.set_out_from(self, stops: [Id]) -> Int {
+  (@point - @driven).floor_mod(points_per_lap(stops))
+}
 
-fn Mark.distance(self, start: Int, points: Int) -> Int {
-  (@set_out_from(points) - start).floor_mod(points) + @driven
+fn Mark.distance(self, start: Int, stops: [Id]) -> Int {
+  (@set_out_from(stops) - start).floor_mod(points_per_lap(stops)) + @driven
 }
 
 // By time, and then by the road. Those at one point keep their order.
@@ -19,15 +21,14 @@ pub fn sort_marked<T>(stops: [Id], edit items: List<(Mark, T)>) {
   var starts = Map<Int, Int>()
   marks = items.map(item => item.0).sorted_by(mark => mark.at)
   for tied in marks.chunks_by(mark => mark.at) { starts[tied[0].at] = start_of(stops, tied) }
-  items.sort_by(((mark, _)) => (mark.at, mark.distance(starts[mark.at], 2 * stops.size)))
+  items.sort_by(((mark, _)) => (mark.at, mark.distance(starts[mark.at], stops)))
 }
 
 // Of two parts that are as short, it takes the one whose first stop has the lower id.
 fn start_of(stops: [Id], tied: [Mark]) -> Int {
-  points = 2 * stops.size
-  starts = Set.of(tied.map(mark => mark.set_out_from(points))).keys()
+  starts = Set.of(tied.map(mark => mark.set_out_from(stops))).keys()
   starts.min_by(start => {
-    length = tied.map(mark => mark.distance(start, points)).max() else panic("there are marks")
-    (length, stops[start / 2][..], start % 2)
+    length = tied.map(mark => mark.distance(start, stops)).max() else panic("there are marks")
+    (length, stop_at(start, stops), kind_at(start) is :departure)
   }) else panic("there are marks")
 }

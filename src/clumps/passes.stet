@@ -1,16 +1,12 @@
 // Turns the buses' visits into passes.
 part of clumps
 
-// A bus going by a point. `step` counts points along its way, and goes on from lap to lap.
+// A bus going by a point.
 data Pass {
   bus: Text,
   step: Int,
   at: Int,
   resumed: Int?,  // when its last break ended
-}
-
-fn Pass.kind(self) -> Kind {
-  if @step % 2 == 0 { :arrival } else { :departure }
 }
 
 fn all_passes(stops: [Id], buses: [BusDay]) -> List<Pass> {

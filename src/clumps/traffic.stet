@@ -13,8 +13,8 @@ type Traffic {
   claim every pass in @passes { is_reported(pass, @stops, @buses) }
   claim every pass in @passes { knows_last_break(pass, @buses) }
   claim go_forward(@passes)
-  claim every run in @runs { is_together(run, @passes, 2 * @stops.size, @clump_seconds) }
-  claim runs_are_apart(@run_of, @passes, 2 * @stops.size, @clump_seconds)
+  claim every run in @runs { is_together(run, @passes, @stops, @clump_seconds) }
+  claim runs_are_apart(@run_of, @passes, @stops, @clump_seconds)
 
 fn Traffic.new(stops: [Id], clump_seconds: Int, buses: [BusDay]) -> Traffic {
   proved require are_bus_days(buses, stops)
@@ -23,12 +23,11 @@ fn Traffic.new(stops: [Id], clump_seconds: Int, buses: [BusDay]) -> Traffic {
     and identical(result.buses, proof_only(buses))
 
   passes = all_passes(stops, buses)
-  (runs, run_of) = find_runs(passes, 2 * stops.size, clump_seconds)
+  (runs, run_of) = find_runs(passes, stops, clump_seconds)
   Traffic { stops, clump_seconds, passes, runs, run_of, buses: proof_only(buses) }
 }
 
-fn Traffic.steps_per_lap(self) -> Int { 2 * @stops.size }
-fn Traffic.stop_of(self, pass: Pass) -> Text { @stops[pass.step / 2 % @stops.size] }
+fn Traffic.stop_of(self, pass: Pass) -> Text { stop_at(pass.step, @stops) }
 fn Traffic.is_same_bus(self, a: Size, b: Size) -> Bool { @passes[a].bus == @passes[b].bus }
 fn Traffic.gap(self, a: Size, b: Size) -> Int { (@passes[a].at - @passes[b].at).abs() }
 
@@ -64,7 +63,7 @@ fn Traffic.last_run_together(self, leader: Size, follower: Size) -> Size? {
     invariant pair == (leader, follower) or @were_apart(leader, follower)
 
     (a, b) = try @previous_shared_point(pair.0, pair.1)
-    if @passes[leader].step - @passes[a].step > @steps_per_lap() { return none }
+    if @passes[leader].step - @passes[a].step > points_per_lap(@stops) { return none }
     if @run_of[a] == @run_of[b] { return @run_of[a] }
     if @gap(a, b) > 2 * @clump_seconds { return none }
     pair = (a, b)
@@ -79,14 +78,14 @@ fn Traffic.previous_shared_point(self, first: Size, second: Size) -> (Size, Size
       and @leads_to(then_second, second)
       and @passes[first].step - @passes[then_first].step
         == @passes[second].step - @passes[then_second].step
-      and @passes[first].step - @passes[then_first].step <= 2 * @stops.size
+      and @passes[first].step - @passes[then_first].step <= points_per_lap(@stops)
   }
 
   var a = try @previous_pass(first), b = try @previous_pass(second)
   loop {
     a_back = @passes[first].step - @passes[a].step
     b_back = @passes[second].step - @passes[b].step
-    if max(a_back, b_back) > @steps_per_lap() { return none }
+    if max(a_back, b_back) > points_per_lap(@stops) { return none }
     if a_back == b_back { return (a, b) }
     if a_back < b_back { a = try @previous_pass(a) } else { b = try @previous_pass(b) }
   }
@@ -101,7 +100,7 @@ fn Traffic.previous_pass(self, index: Size) -> Size? {
 fn Traffic.meeting(self, leader: Size, follower: Size) -> Meeting {
   proved require leader < @passes.size, follower < @passes.size
   proved require @passes[leader].bus != @passes[follower].bus
-  proved require is_behind(@passes[leader], @passes[follower], 2 * @stops.size, @clump_seconds)
+  proved require is_behind(@passes[leader], @passes[follower], @stops, @clump_seconds)
   proved require @were_apart(leader, follower)
   claim result.is_fair(@stops, @clump_seconds, @buses)
 
@@ -127,12 +126,7 @@ fn Traffic.meeting(self, leader: Size, follower: Size) -> Meeting {
     prove is_reported(pass, @stops, @buses) and is_reported(@passes[leader], @stops, @buses)
     same_point_same_stop(@passes[leader], pass, @stops)
     if apart is some((a, b)) {
-      same_point_earlier(
-        @passes[leader].step,
-        pass.step,
-        pass.step - @passes[b].step,
-        2 * @stops.size,
-      )
+      same_point_earlier(@passes[leader].step, pass.step, pass.step - @passes[b].step, @stops)
       same_point_same_stop(@passes[a], @passes[b], @stops)
       prove (@passes[a].at - @passes[b].at).abs() > @clump_seconds
       no_break_between(@passes[a], @passes[leader], @buses)  // for the leader
@@ -148,7 +142,7 @@ fn Traffic.meeting(self, leader: Size, follower: Size) -> Meeting {
 fn Traffic.place_between(self, apart: Pass, together: Pass) -> Place {
   stretch = Stretch { from: @stop_of(apart), to: @stop_of(together) }
   if together.step - apart.step > 1 { return :between(stretch) }
-  match together.kind() {
+  match kind_at(together.step) {
     :arrival => :stretch(stretch)
     :departure => :stop(AtStop { stop: stretch.to })
   }

@@ -14,7 +14,7 @@ spec fn is_part_of(pass: Pass, visit: Visit, stop_count: Int) -> Bool {
 spec fn is_reported(pass: Pass, stops: [Id], buses: [BusDay]) -> Bool {
   pass.step >= 0
     and stops.size > 0
-    and was_seen(pass, stops[pass.step / 2 % stops.size], pass.kind(), stops, buses)
+    and was_seen(pass, stops[pass.step / 2 % stops.size], kind_at(pass.step), stops, buses)
 }
 
 spec fn knows_last_break(pass: Pass, buses: [BusDay]) -> Bool {
@@ -36,25 +36,25 @@ spec fn go_forward(passes: [Pass]) -> Bool {
   }
 }
 
-spec fn point_of(pass: Pass, points: Int) -> Int {
-  if points == 0 { 0 } else { pass.step % points }
+spec fn point_of(pass: Pass, stops: [Id]) -> Int {
+  if stops.size == 0 { 0 } else { point_at(pass.step, stops) }
 }
 
-spec fn is_behind(leader: Pass, follower: Pass, points: Int, clump_seconds: Int) -> Bool {
-  point_of(leader, points) == point_of(follower, points)
+spec fn is_behind(leader: Pass, follower: Pass, stops: [Id], clump_seconds: Int) -> Bool {
+  point_of(leader, stops) == point_of(follower, stops)
     and 0 <= follower.at - leader.at <= clump_seconds
 }
 
-spec fn is_together(run: [Size], passes: [Pass], points: Int, clump_seconds: Int) -> Bool {
+spec fn is_together(run: [Size], passes: [Pass], stops: [Id], clump_seconds: Int) -> Bool {
   (every index in run { index < passes.size }) and every rank in 1..run.size {
-    is_behind(passes[run[rank - 1]], passes[run[rank]], points, clump_seconds)
+    is_behind(passes[run[rank - 1]], passes[run[rank]], stops, clump_seconds)
   }
 }
 
-spec fn runs_are_apart(run_of: [Size], passes: [Pass], points: Int, clump_seconds: Int) -> Bool {
+spec fn runs_are_apart(run_of: [Size], passes: [Pass], stops: [Id], clump_seconds: Int) -> Bool {
   run_of.size == passes.size and every a in 0..passes.size {
     every b in 0..passes.size {
-      run_of[a] == run_of[b] or not is_behind(passes[a], passes[b], points, clump_seconds)
+      run_of[a] == run_of[b] or not is_behind(passes[a], passes[b], stops, clump_seconds)
     }
   }
 }
@@ -95,11 +95,11 @@ proof fn no_break_between(a: Pass, b: Pass, buses: [BusDay]) {
 
 proof fn same_point_same_stop(a: Pass, b: Pass, stops: [Id]) {
   require a.step >= 0, b.step >= 0, stops.size > 0
-  require point_of(a, 2 * stops.size) == point_of(b, 2 * stops.size)
+  require point_of(a, stops) == point_of(b, stops)
   claim a.step / 2 % stops.size == b.step / 2 % stops.size and a.step % 2 == b.step % 2
 }
 
-proof fn same_point_earlier(a: Int, b: Int, back: Int, points: Int) {
-  require points > 0, 0 <= back <= a, back <= b, a % points == b % points
-  claim (a - back) % points == (b - back) % points
+proof fn same_point_earlier(a: Int, b: Int, back: Int, stops: [Id]) {
+  require stops.size > 0, 0 <= back <= a, back <= b, point_at(a, stops) == point_at(b, stops)
+  claim point_at(a - back, stops) == point_at(b - back, stops)
 }
