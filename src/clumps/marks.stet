@@ -1,5 +1,5 @@
-// Orders what happens at different points of the loop in one second, which the clock can't. The
-// loop has no beginning, so it's taken along the shortest part of the road that holds all of it.
+// Orders clumps, meetings and sightings. The clock can't order those that share a second, and the
+// loop has no beginning, so they're taken along the shortest part of the road that holds them all.
 import ../route { Id }
 import ./points { kind_at, points_per_lap, stop_at }
 
@@ -14,14 +14,17 @@ fn Mark.distance(self, start: Int, stops: [Id]) -> Int {
   (@set_out_from(stops) - start).floor_mod(points_per_lap(stops)) + @driven
 }
 
-// By time, and then by the road. Those at one point keep their order.
-pub fn sort_marked<T>(stops: [Id], edit items: List<(Mark, T)>) {
-  claim is_permutation(items, old items)
+data Marked<T> { mark: Mark, item: T }
 
-  var starts = Map<Int, Int>()
-  marks = items.map(item => item.0).sorted_by(mark => mark.at)
+// By time, and then by the road. Those at one point keep their order.
+pub fn sorted_by_mark<T: Copy>(stops: [Id], items: [T], mark_of: fn(T) -> Mark) -> List<T> {
+  claim is_permutation(result, items)
+
+  var marked = items.map(item => Marked { mark: mark_of(item), item }), starts = Map<Int, Int>()
+  marks = marked.map(one => one.mark).sorted_by(mark => mark.at)
   for tied in marks.chunks_by(mark => mark.at) { starts[tied[0].at] = start_of(stops, tied) }
-  items.sort_by(((mark, _)) => (mark.at, mark.distance(starts[mark.at], stops)))
+  marked.sort_by(one => (one.mark.at, one.mark.distance(starts[one.mark.at], stops)))
+  marked.map(one => one.item)
 }
 
 // Of two parts that are as short, it takes the one whose first stop has the lower id.

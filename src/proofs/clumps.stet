@@ -73,6 +73,20 @@ spec fn Traffic.were_apart(self, leader: Size, follower: Size) -> Bool {
   @run_of.get(a) != @run_of.get(b)
 }
 
+// Two buses are together, and weren't at the last point that both reported.
+spec fn Traffic.is_encounter(self, encounter: Encounter) -> Bool {
+  (leader, follower) = (encounter.leader, encounter.follower)
+  leader < @passes.size
+    and follower < @passes.size
+    and @passes[leader].bus != @passes[follower].bus
+    and is_behind(@passes[leader], @passes[follower], @stops, @clump_seconds)
+    and @were_apart(leader, follower)
+}
+
+spec fn Traffic.are_encounters(self, encounters: [Encounter]) -> Bool {
+  every encounter in encounters { @is_encounter(encounter) }
+}
+
 proof fn visits_go_forward(day: BusDay, stops: [Id]) {
   require are_visits_of(day.visits, stops, day.reports)
   claim every visit in day.visits { 0 <= visit.position < stops.size and visit.lap >= 1 }
