@@ -30,6 +30,8 @@ fn Traffic.meeting(self, encounter: Encounter) -> Meeting {
     if apart is some((a, b)) {
       same_point_earlier(@passes[leader].step, pass.step, pass.step - @passes[b].step, @stops)
       same_point_same_stop(@passes[a], @passes[b], @stops)
+
+      // They were in different runs at that point, so they entered the place apart.
       prove (@passes[a].at - @passes[b].at).abs() > @clump_seconds
       no_break_between(@passes[a], @passes[leader], @buses)  // for the leader
       no_break_between(@passes[b], pass, @buses)             // and for the follower
