@@ -9,7 +9,7 @@
 // - reply.stet has the types of the result, and in_outage.stet flags it afterwards.
 import graph { UnionFind }
 import json { Json }
-import ./clumps/marks { Mark, sorted_by_mark }
+import ./clumps/marks { Mark, Marked, sort_marked }
 import ./clumps/points { kind_at, point_at, points_per_lap, stop_at }
 import ./downtime { Downtimes }
 import ./event { Kind }
@@ -31,22 +31,29 @@ pub fn find_clumps(stops: [Id], clump_seconds: Int, buses: [BusDay]) -> List<Clu
   claim every clump in result { clump.is_fair(stops, clump_seconds, buses) }
 
   traffic = Traffic.new(stops, clump_seconds, buses)
-  groups = traffic.in_order(traffic.linked_groups())
-  groups.map(group => traffic.clump(group))
+  var links = traffic.link_runs()
+  by_clump = traffic.runs_by_clump(edit links.linked)
+  var clumps = by_clump.map((_, runs) => {
+    traffic.clump(runs, runs.flat_map(run => links.encounters_in[run]))
+  })
+
+  sort_marked(stops, edit clumps)
+  clumps.map(marked => marked.item)
 }
 
-// The group is in order, so its first encounter is the origin.
-fn Traffic.clump(self, group: Group) -> Clump {
-  proved require @are_encounters(group.encounters)
-  claim result.is_fair(@stops, @clump_seconds, @buses)
+// The clump has its origin's mark.
+fn Traffic.clump(self, runs: [Size], encounters: [Encounter]) -> Marked<Clump> {
+  require not encounters.is_empty()  // Links only lead back in time, so they end at an encounter.
+  proved require @are_encounters(encounters)
+  claim result.item.is_fair(@stops, @clump_seconds, @buses)
 
-  sightings = group.runs.map(run => @sighting(run))
-  Clump {
-    buses: Set.of(sightings.flat_map(sighting => sighting.buses)).keys().sorted(),
-    origin: @meeting(group.first_encounter()),
-    joins: group.encounters[1..].map(encounter => @meeting(encounter)),
-    sightings,
-  }
+  seen = @runs_in_order(runs)
+  sightings = seen.map(run => @sighting(run.item))
+  buses = Set.of(sightings.flat_map(sighting => sighting.buses)).keys().sorted()
+
+  met = @encounters_in_order(encounters)
+  (origin, joins) = (@meeting(met[0].item), met[1..].map(later => @meeting(later.item)))
+  Marked { mark: met[0].mark, item: Clump { buses, origin, joins, sightings } }
 }
 
 fn Traffic.sighting(self, run: Size) -> Sighting {

@@ -4,32 +4,27 @@ part of clumps
 // Two passes in a row of one run, where the follower is new to every bus ahead of it.
 data Encounter { leader: Size, follower: Size }
 
-// The runs of one clump, and the encounters in them.
-data Group { runs: List<Size>, encounters: List<Encounter> }
+// Which runs are linked, and the encounters in each run.
+data Links { linked: UnionFind, encounters_in: List<List<Encounter>> }
 
-fn Group.first_encounter(self) -> Encounter {
-  @encounters.first() else panic("links only lead back in time, so they end at an encounter")
+fn Traffic.link_runs(self) -> Links {
+  claim every found in result.encounters_in { @are_encounters(found) }
+
+  var linked = UnionFind.new(), encounters_in = List.filled(@runs.size, List<Encounter>())
+  for index in 0..@runs.size { encounters_in[index] = @link_run(index, edit linked) }
+  Links { linked, encounters_in }
 }
 
-fn Traffic.linked_groups(self) -> List<Group> {
-  claim every group in result { @are_encounters(group.encounters) }
-
-  var linked = UnionFind.new(), encounters_in = List<List<Encounter>>()
-  for index in 0..@runs.size {
-    invariant every found in encounters_in { @are_encounters(found) }
-
-    encounters_in.push(@link_run(index, edit linked))
-  }
-
-  var runs_by_clump = Map<Size, List<Size>>()
+// The runs of each clump. A run of one bus alone is in none.
+fn Traffic.runs_by_clump(self, edit linked: UnionFind) -> Map<Size, List<Size>> {
+  var by_clump = Map<Size, List<Size>>()
   for index, run in @runs {
     if run.any(pass => not @is_same_bus(pass, run[0])) {
-      runs_by_clump.get_or_insert(linked.find(index), []).push(index)
+      by_clump.get_or_insert(linked.find(index), []).push(index)
     }
   }
 
-  runs_by_clump.values()
-    .map(runs => Group { runs, encounters: runs.flat_map(run => encounters_in[run]) })
+  by_clump
 }
 
 // Returns an encounter for each bus that leads back to no earlier run.

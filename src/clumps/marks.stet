@@ -6,6 +6,8 @@ import ./points { kind_at, points_per_lap, stop_at }
 // When and where something happened. Its buses had come `driven` points within that very second.
 pub data Mark { at: Int, point: Int, driven: Int }
 
+pub data Marked<T> { mark: Mark, item: T }
+
 fn Mark.set_out_from(self, stops: [Id]) -> Int {
   (@point - @driven).floor_mod(points_per_lap(stops))
 }
@@ -14,17 +16,14 @@ fn Mark.distance(self, start: Int, stops: [Id]) -> Int {
   (@set_out_from(stops) - start).floor_mod(points_per_lap(stops)) + @driven
 }
 
-data Marked<T> { mark: Mark, item: T }
-
 // By time, and then by the road. Those at one point keep their order.
-pub fn sorted_by_mark<T: Copy>(stops: [Id], items: [T], mark_of: fn(T) -> Mark) -> List<T> {
-  claim is_permutation(result, items)
+pub fn sort_marked<T>(stops: [Id], edit items: List<Marked<T>>) {
+  claim is_permutation(items, old items)
 
-  var marked = items.map(item => Marked { mark: mark_of(item), item }), starts = Map<Int, Int>()
-  marks = marked.map(one => one.mark).sorted_by(mark => mark.at)
+  var starts = Map<Int, Int>()
+  marks = items.map(one => one.mark).sorted_by(mark => mark.at)
   for tied in marks.chunks_by(mark => mark.at) { starts[tied[0].at] = start_of(stops, tied) }
-  marked.sort_by(one => (one.mark.at, one.mark.distance(starts[one.mark.at], stops)))
-  marked.map(one => one.item)
+  items.sort_by(one => (one.mark.at, one.mark.distance(starts[one.mark.at], stops)))
 }
 
 // Of two parts that are as short, it takes the one whose first stop has the lower id.

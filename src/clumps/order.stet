@@ -1,21 +1,21 @@
 // Puts what was found in the order that it happened, by giving each thing a mark.
 part of clumps
 
-// Sorts each group's runs and encounters, and then the groups by their first encounters.
-fn Traffic.in_order(self, groups: [Group]) -> List<Group> {
-  proved require every group in groups { @are_encounters(group.encounters) }
-  claim every group in result { @are_encounters(group.encounters) }
-
-  each_in_order = groups.map(group => Group {
-    runs: sorted_by_mark(@stops, group.runs, run => @mark(@runs[run][0], @runs[run])),
-    encounters: sorted_by_mark(@stops, group.encounters, met => @mark_encounter(met)),
-  })
-
-  sorted_by_mark(@stops, each_in_order, group => @mark_encounter(group.first_encounter()))
+fn Traffic.runs_in_order(self, runs: [Size]) -> List<Marked<Size>> {
+  var marked = runs.map(run => Marked { mark: @mark(@runs[run][0], @runs[run]), item: run })
+  sort_marked(@stops, edit marked)
+  marked
 }
 
-fn Traffic.mark_encounter(self, encounter: Encounter) -> Mark {
-  @mark(encounter.follower, [encounter.leader, encounter.follower])
+fn Traffic.encounters_in_order(self, encounters: [Encounter]) -> List<Marked<Encounter>> {
+  claim every one in result { encounters.has(one.item) }
+
+  var marked = encounters.map(item => {
+    Marked { mark: @mark(item.follower, [item.leader, item.follower]), item }
+  })
+
+  sort_marked(@stops, edit marked)
+  marked
 }
 
 // The time and point of a pass, and the furthest that any of `together` came to it in that second.
